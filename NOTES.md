@@ -1,0 +1,16 @@
+# Notes
+
+## Open questions about the spec
+- **What are the desk's thresholds?** The spec doesn't give them. They are options, and until the
+  desk says otherwise a league-wide chance below 1% is "remarkable" and one below 10% is "unusual".
+- **What is "at least as striking"?** Here it is the claim as it was made, or better, and of the
+  same kind. If a team won nine in a row and the claim is eight, runs of eight or more are counted.
+
+## Rules that must always hold
+1. A rearrangement counts once, however many qualifying streaks it has, and none is missed.
+2. Every rearrangement keeps the team's true totals of wins, draws and losses.
+3. A claim that the results don't support is refused, and gets no sentence for air.
+4. The league-wide chance is exactly the chance that at least one team does it, if teams are
+   independent. Wherever it's given, that assumption is named.
+5. The wording follows the desk's thresholds, by the league-wide chance and never the team's own.
+6. Rounding never makes a streak sound rarer than it is.
