@@ -1,0 +1,44 @@
+test "each line is a team and its results" {
+  expect parse("Harbour Town: WDL\nRovers: L\n") == [
+    Team { name: "Harbour Town", results: [:win, :draw, :loss] },
+    Team { name: "Rovers", results: [:loss] },
+  ]
+}
+
+test "comments, spacing, small letters and a Windows file change nothing" {
+  expect parse("\u{feff}# Autumn\r\n\r\n  Rovers :\tw, d\u{a0}l \r\n") == parse("Rovers: WDL")
+}
+
+test "a mistake is reported with its line" {
+  expect parse("Rovers WW") fails InvalidLine { line_number: 1, mistake: :no_colon }
+  expect parse("\n: WW") fails InvalidLine { line_number: 2, mistake: :no_name }
+  expect parse("Rovers: ,") fails InvalidLine { line_number: 1, mistake: :no_results }
+  expect parse("Rovers: WXW") fails InvalidLine { line_number: 1, mistake: :not_a_result('X') }
+  expect parse("Rovers: W\nROVERS: L") fails InvalidLine {
+    line_number: 2,
+    mistake: :repeated_team("ROVERS"),
+  }
+}
+
+test "two teams on one line are not taken for one" {
+  expect parse("Rovers: W\rCity: L") fails InvalidLine { mistake: :not_a_result('C'), .. }
+}
+
+test "a name can't send commands to the terminal" {
+  expect parse("A\u{1b}[2J: W")[0].name == "A\u{fffd}[2J"
+}
+
+test "a team is found by its whole name, in any case" {
+  teams = parse("Rovers: W\nAtlético: L")
+  expect find(teams, "ATLÉTICO") == 1
+  expect find(teams, "Rove") is none
+}
+
+test "results are read in order, and add up to the totals" (first: Outcome, rest: List<Outcome>) {
+  results = [first] + rest
+  letters = results.map(outcome => outcome.name[..1]).join("")
+  [team] = parse("Rovers: {letters}") else panic("expected one team")
+  expect team.results == results
+  expect team.totals()
+    == Totals { wins: letters.count("w"), draws: letters.count("d"), losses: letters.count("l") }
+}
