@@ -1,0 +1,123 @@
+// What a commentator claims that a team did, and whether a season has it.
+import ./league { Outcome }
+
+pub type Games = Int where 1 <= it, "has to be 1 or more"
+
+// Which games count toward a feat. Such a game is a *hit*, and any other is a *miss*.
+pub type Kind = winning | unbeaten
+
+pub table is_hit(kind: Kind, outcome: Outcome) -> Bool {
+  _         | :win  => true
+  :unbeaten | :draw => true
+  _         | _     => false
+}
+
+// At least `needed` hits within `window` games in a row. A *run* has no room for a miss, and a *hot
+// spell*, which is always one of wins, does.
+pub data Feat { kind: Kind, needed: Games, window: Games }
+  where needed <= window, kind == :winning or needed == window
+
+pub fn Feat.run(kind: Kind, length: Games) -> Feat { Feat { kind, needed: length, window: length } }
+
+pub fn Feat.is_run(self) -> Bool { @needed == @window }
+
+// As in "8 wins in a row".
+pub fn Feat.description(self) -> Text {
+  if @kind == :unbeaten { return "{@needed.with_noun("game", "games")} unbeaten" }
+
+  wins = @needed.with_noun("win", "wins")
+  if @is_run() { "{wins} in a row" } else { "{wins} in {@window} games" }
+}
+
+pub spec fn hit_count(kind: Kind, results: [Outcome]) -> Int {
+  results.count(outcome => outcome == :win or (outcome == :draw and kind == :unbeaten))
+}
+
+// The hits in the window that ends after `end` games. The season's start may cut it short.
+pub spec fn window_hits(feat: Feat, results: [Outcome], end: Int) -> Int {
+  if 0 <= end <= results.size {
+    hit_count(feat.kind, results[max(end - feat.window, 0)..end])
+  } else {
+    0
+  }
+}
+
+// What it means for a season to have a feat, or something more striking. Every claim rests on this.
+pub spec fn has_feat(feat: Feat, results: [Outcome]) -> Bool {
+  any end in 0..=results.size { window_hits(feat, results, end) >= feat.needed }
+}
+
+// How many hits in a row the results end with.
+pub spec fn final_run(kind: Kind, results: [Outcome]) -> Int {
+  claim 0 <= result <= results.size
+
+  last = results.last() else return 0
+  if is_hit(kind, last) { final_run(kind, results[..results.size - 1]) + 1 } else { 0 }
+}
+
+proof fn final_run_fills_window(kind: Kind, results: [Outcome], length: Int) {
+  require length >= 0
+  claim (final_run(kind, results) >= length)
+    == (hit_count(kind, results[max(results.size - length, 0)..]) >= length)
+
+  if length > 0 and results.size > 0 {
+    final_run_fills_window(kind, results[..results.size - 1], length - 1)
+  }
+}
+
+// A season has a run if it had one a game earlier, or if its last game completes one.
+pub proof fn run_after_game(feat: Feat, played: [Outcome], next: Outcome) {
+  require feat.needed == feat.window
+  claim has_feat(feat, played + [next])
+    == (has_feat(feat, played) or final_run(feat.kind, played + [next]) >= feat.needed)
+
+  final_run_fills_window(feat.kind, played + [next], feat.needed)
+  prove every end in 0..=played.size {
+    window_hits(feat, played + [next], end) == window_hits(feat, played, end)
+  }
+
+  prove (window_hits(feat, played + [next], played.size + 1) >= feat.needed)
+    == (final_run(feat.kind, played + [next]) >= feat.needed)
+}
+
+// Returns the season's best in the feat's own terms: its longest run, or its most wins in a window.
+pub fn Feat.best_in(self, results: [Outcome]) -> Size {
+  claim (result >= @needed) == has_feat(self, results)
+
+  if @is_run() { @longest_run(results) } else { @fullest_window(results) }
+}
+
+fn Feat.longest_run(self, results: [Outcome]) -> Size {
+  require @needed == @window
+  claim (result >= @needed) == has_feat(self, results)
+
+  var run = 0, longest = 0
+  for at, outcome in results {
+    invariant run == final_run(@kind, results[..at]) and 0 <= longest <= at
+    invariant (longest >= @needed) == has_feat(self, results[..at])
+
+    proof run_after_game(self, results[..at], outcome)
+    run = if is_hit(@kind, outcome) { run + 1 } else { 0 }
+    longest = max(longest, run)
+  }
+
+  longest
+}
+
+fn Feat.fullest_window(self, results: [Outcome]) -> Size {
+  claim every end in 0..=results.size { window_hits(self, results, end) <= result }
+  claim any end in 0..=results.size { window_hits(self, results, end) == result }
+
+  var most: Size = 0
+  for at in 0..results.size {
+    invariant every end in 0..=at { window_hits(self, results, end) <= most }
+    invariant any end in 0..=at { window_hits(self, results, end) == most }
+
+    window = results[max(at + 1 - @window, 0)..at + 1]
+    hits = window.count(outcome => is_hit(@kind, outcome))
+    prove hits == window_hits(self, results, at + 1)
+    most = max(most, hits)
+  }
+
+  most
+}

@@ -1,0 +1,32 @@
+import ./league
+
+fn season(letters: Str) -> List<Outcome> { league.parse("Team: {letters}")[0].results }
+
+fn spell(wins: Games, games: Games) -> Feat { Feat { kind: :winning, needed: wins, window: games } }
+
+test "a draw ends a winning streak, but not an unbeaten run" {
+  results = season("WWDWWWLW")
+  expect Feat.run(:winning, 2).best_in(results) == 3
+  expect Feat.run(:unbeaten, 2).best_in(results) == 6
+}
+
+test "a run counts at either end of the season, and doesn't wrap around" {
+  expect Feat.run(:winning, 3).best_in(season(each("WWWLWW", "WWLWWW", "WWW"))) == 3
+  expect Feat.run(:winning, 3).best_in(season("LDL")) == 0
+}
+
+test "a hot spell is the most wins in any window" {
+  expect spell(3, 4).best_in(season("WLLWWDWLLW")) == 3
+  expect spell(3, 5).best_in(season("WWDDDWW")) == 2
+}
+
+test "a season that is shorter than the window is one window" {
+  expect spell(2, 10).best_in(season("WLW")) == 2
+}
+
+test "a feat is described as a commentator would say it" {
+  expect Feat.run(:winning, 8).description() == "8 wins in a row"
+  expect Feat.run(:unbeaten, 12).description() == "12 games unbeaten"
+  expect spell(9, 10).description() == "9 wins in 10 games"
+  expect spell(1, 3).description() == "1 win in 3 games"
+}
