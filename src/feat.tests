@@ -1,8 +1,4 @@
-import ./league
-
-fn season(letters: Str) -> List<Outcome> { league.parse("Team: {letters}")[0].results }
-
-fn spell(wins: Games, games: Games) -> Feat { Feat { kind: :winning, needed: wins, window: games } }
+import ./helpers { season, spell }
 
 test "a draw ends a winning streak, but not an unbeaten run" {
   results = season("WWDWWWLW")
