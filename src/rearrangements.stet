@@ -1,0 +1,129 @@
+// Counts the rearrangements of a team's results that have a feat. A rearrangement is an order of
+// the same wins, draws and losses, and two are the same if they read the same.
+import big { Nat }
+import ./chance { Chance }
+import ./feat { Feat, Kind, final_run, has_feat }
+import ./league { Outcome, Totals }
+import ./runs { patterns, runless }
+
+// The ways to play out exactly these results, one game at a time.
+pub spec fn orders(wins: Int, draws: Int, losses: Int) -> Int {
+  decreases max(wins + draws + losses + 1, 0)
+
+  if wins < 0 or draws < 0 or losses < 0 { return 0 }
+  if wins + draws + losses == 0 { return 1 }
+  orders(wins - 1, draws, losses)
+    + orders(wins, draws - 1, losses)
+    + orders(wins, draws, losses - 1)
+}
+
+// Those of them that end in a season with the feat, if they follow `played`. Each season is looked
+// at once, when it's complete.
+pub spec fn qualifying(feat: Feat, played: [Outcome], wins: Int, draws: Int, losses: Int) -> Int {
+  decreases max(wins + draws + losses + 1, 0)
+
+  if wins < 0 or draws < 0 or losses < 0 { return 0 }
+  if wins + draws + losses == 0 {
+    return if has_feat(feat, played) { 1 } else { 0 }
+  }
+
+  qualifying(feat, played + [:win], wins - 1, draws, losses)
+    + qualifying(feat, played + [:draw], wins, draws - 1, losses)
+    + qualifying(feat, played + [:loss], wins, draws, losses - 1)
+}
+
+// A feat only sees hits and misses. Draws join the wins or the losses, and each pattern of hits and
+// misses stands for as many rearrangements as there are ways to place the draws in that group.
+fn hits_and_misses(kind: Kind, totals: Totals) -> (Size, Size) {
+  match kind {
+    :winning => (totals.wins, totals.draws + totals.losses)
+    :unbeaten => (totals.wins + totals.draws, totals.losses)
+  }
+}
+
+// Returns the chance of a feat, given how many patterns of hits and misses don't have it.
+fn chance_from_patterns(kind: Kind, totals: Totals, without_feat: Nat) -> Chance {
+  (hits, misses) = hits_and_misses(kind, totals)
+  all_patterns = runs.count_patterns(hits, misses)
+  with_feat = all_patterns.checked_sub(without_feat) else panic("more patterns than there are")
+  grouped_with_draws = if kind == :winning { totals.losses } else { totals.wins }
+  draw_placings = runs.count_patterns(grouped_with_draws, totals.draws)
+  Chance(with_feat.mul(draw_placings), all_patterns.mul(draw_placings))
+}
+
+// Returns the rearrangements that have this run, out of all rearrangements.
+pub fn chance_of_run(run: Feat, totals: Totals) -> Chance {
+  require run.is_run()
+  claim result.favorable.value() == qualifying(run, [], totals.wins, totals.draws, totals.losses)
+  claim result.possible.value() == orders(totals.wins, totals.draws, totals.losses)
+
+  proof orders_by_pattern(totals.wins, totals.draws, totals.losses)
+  proof streaks_by_pattern(run, [], totals.wins, totals.draws, totals.losses)
+  proof unbeaten_runs_by_pattern(run, [], totals.wins, totals.draws, totals.losses)
+  (hits, misses) = hits_and_misses(run.kind, totals)
+  chance_from_patterns(run.kind, totals, runs.count_runless(run.needed, hits, misses))
+}
+
+proof fn orders_by_pattern(wins: Int, draws: Int, losses: Int) {
+  claim orders(wins, draws, losses) == patterns(wins, draws + losses) * patterns(losses, draws)
+  claim orders(wins, draws, losses) == patterns(wins + draws, losses) * patterns(wins, draws)
+  decreases max(wins + draws + losses + 1, 0)
+
+  if wins >= 0 and draws >= 0 and losses >= 0 {
+    orders_by_pattern(wins - 1, draws, losses)
+    orders_by_pattern(wins, draws - 1, losses)
+    orders_by_pattern(wins, draws, losses - 1)
+  }
+}
+
+// The patterns of hits and misses that leave the season with the run, if they follow `played`.
+spec fn patterns_with_run(run: Feat, played: [Outcome], hits: Int, misses: Int) -> Int {
+  if has_feat(run, played) { return patterns(hits, misses) }
+  patterns(hits, misses) - runless(run.needed, final_run(run.kind, played), hits, misses)
+}
+
+proof fn streaks_by_pattern(run: Feat, played: [Outcome], wins: Int, draws: Int, losses: Int) {
+  require run.needed == run.window,
+    has_feat(run, played) or final_run(run.kind, played) < run.needed
+  claim if run.kind == :winning {
+    qualifying(run, played, wins, draws, losses)
+      == patterns_with_run(run, played, wins, draws + losses) * patterns(losses, draws)
+  }
+
+  decreases max(wins + draws + losses + 1, 0)
+
+  if wins >= 0 and draws >= 0 and losses >= 0 {
+    feat.run_after_game(run, played, :win)
+    feat.run_after_game(run, played, :draw)
+    feat.run_after_game(run, played, :loss)
+    streaks_by_pattern(run, played + [:win], wins - 1, draws, losses)
+    streaks_by_pattern(run, played + [:draw], wins, draws - 1, losses)
+    streaks_by_pattern(run, played + [:loss], wins, draws, losses - 1)
+  }
+}
+
+proof fn unbeaten_runs_by_pattern(
+  run: Feat,
+  played: [Outcome],
+  wins: Int,
+  draws: Int,
+  losses: Int,
+) {
+  require run.needed == run.window,
+    has_feat(run, played) or final_run(run.kind, played) < run.needed
+  claim if run.kind == :unbeaten {
+    qualifying(run, played, wins, draws, losses)
+      == patterns_with_run(run, played, wins + draws, losses) * patterns(wins, draws)
+  }
+
+  decreases max(wins + draws + losses + 1, 0)
+
+  if wins >= 0 and draws >= 0 and losses >= 0 {
+    feat.run_after_game(run, played, :win)
+    feat.run_after_game(run, played, :draw)
+    feat.run_after_game(run, played, :loss)
+    unbeaten_runs_by_pattern(run, played + [:win], wins - 1, draws, losses)
+    unbeaten_runs_by_pattern(run, played + [:draw], wins, draws - 1, losses)
+    unbeaten_runs_by_pattern(run, played + [:loss], wins, draws, losses - 1)
+  }
+}
