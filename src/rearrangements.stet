@@ -5,6 +5,7 @@ import ./chance { Chance }
 import ./feat { Feat, Kind, final_run, has_feat }
 import ./league { Outcome, Totals }
 import ./runs { patterns, runless }
+import ./spells { Shape }
 
 // The ways to play out exactly these results, one game at a time.
 pub spec fn orders(wins: Int, draws: Int, losses: Int) -> Int {
@@ -32,36 +33,56 @@ pub spec fn qualifying(feat: Feat, played: [Outcome], wins: Int, draws: Int, los
     + qualifying(feat, played + [:loss], wins, draws, losses - 1)
 }
 
+// Whether this is a team's qualifying rearrangements out of all of them. For a hot spell it speaks
+// only of the second number, since the first is only tested.
+pub spec fn is_count(chance: Chance, feat: Feat, totals: Totals) -> Bool {
+  chance.possible.value() == orders(totals.wins, totals.draws, totals.losses)
+    and (feat.needed < feat.window
+      or chance.favorable.value() == qualifying(feat, [], totals.wins, totals.draws, totals.losses))
+}
+
+// Returns, for each team, its rearrangements that have the feat out of all of its rearrangements.
+pub fn chances(feat: Feat, teams: [Totals]) -> List<Chance> {
+  claim result.size == teams.size
+  claim every at, totals in teams { is_count(result[at], feat, totals) }
+
+  if feat.is_run() { return teams.map(totals => chance_of_run(feat, totals)) }
+
+  spell_free = spells.count_spell_free(feat, teams.map(totals => shape_of(feat.kind, totals)))
+  List.filled_by(teams.size, at => chance_from_patterns(feat.kind, teams[at], spell_free[at]))
+}
+
 // A feat only sees hits and misses. Draws join the wins or the losses, and each pattern of hits and
 // misses stands for as many rearrangements as there are ways to place the draws in that group.
-fn hits_and_misses(kind: Kind, totals: Totals) -> (Size, Size) {
+fn shape_of(kind: Kind, totals: Totals) -> Shape {
   match kind {
-    :winning => (totals.wins, totals.draws + totals.losses)
-    :unbeaten => (totals.wins + totals.draws, totals.losses)
+    :winning => Shape { hits: totals.wins, misses: totals.draws + totals.losses }
+    :unbeaten => Shape { hits: totals.wins + totals.draws, misses: totals.losses }
   }
 }
 
 // Returns the chance of a feat, given how many patterns of hits and misses don't have it.
 fn chance_from_patterns(kind: Kind, totals: Totals, without_feat: Nat) -> Chance {
-  (hits, misses) = hits_and_misses(kind, totals)
-  all_patterns = runs.count_patterns(hits, misses)
+  claim result.possible.value() == orders(totals.wins, totals.draws, totals.losses)
+
+  proof orders_by_pattern(totals.wins, totals.draws, totals.losses)
+  shape = shape_of(kind, totals)
+  all_patterns = runs.count_patterns(shape.hits, shape.misses)
   with_feat = all_patterns.checked_sub(without_feat) else panic("more patterns than there are")
   grouped_with_draws = if kind == :winning { totals.losses } else { totals.wins }
   draw_placings = runs.count_patterns(grouped_with_draws, totals.draws)
   Chance(with_feat.mul(draw_placings), all_patterns.mul(draw_placings))
 }
 
-// Returns the rearrangements that have this run, out of all rearrangements.
-pub fn chance_of_run(run: Feat, totals: Totals) -> Chance {
+fn chance_of_run(run: Feat, totals: Totals) -> Chance {
   require run.is_run()
   claim result.favorable.value() == qualifying(run, [], totals.wins, totals.draws, totals.losses)
   claim result.possible.value() == orders(totals.wins, totals.draws, totals.losses)
 
-  proof orders_by_pattern(totals.wins, totals.draws, totals.losses)
   proof streaks_by_pattern(run, [], totals.wins, totals.draws, totals.losses)
   proof unbeaten_runs_by_pattern(run, [], totals.wins, totals.draws, totals.losses)
-  (hits, misses) = hits_and_misses(run.kind, totals)
-  chance_from_patterns(run.kind, totals, runs.count_runless(run.needed, hits, misses))
+  shape = shape_of(run.kind, totals)
+  chance_from_patterns(run.kind, totals, runs.count_runless(run.needed, shape.hits, shape.misses))
 }
 
 proof fn orders_by_pattern(wins: Int, draws: Int, losses: Int) {

@@ -1,4 +1,4 @@
-import ./helpers { out_of }
+import ./helpers { out_of, spell }
 
 // Writes out every rearrangement, as letters.
 fn written_out(wins: Int, draws: Int, losses: Int) -> List<Text> {
@@ -24,5 +24,24 @@ test "runs agree with writing out every rearrangement" {
 
     unbeaten = seasons.count(season => season.split('L').any(run => run.size >= length))
     expect chance_of_run(Feat.run(:unbeaten, length), totals) == out_of(unbeaten, seasons.size)
+  }
+}
+
+fn has_spell(season: Str, wins: Int, games: Int) -> Bool {
+  for start in 0..season.size {
+    if season[start..].first_bytes(games).count("W") >= wins { return true }
+  }
+
+  false
+}
+
+test "hot spells agree with writing out every rearrangement" {
+  totals = Totals { wins: each(0..=5), draws: each(0..=2), losses: each(0..=2) }
+  seasons = written_out(totals.wins, totals.draws, totals.losses)
+  for games in 1..=7 {
+    for wins in 1..=games {
+      hot = seasons.count(season => has_spell(season, wins, games))
+      expect chances(spell(wins, games), [totals]) == [out_of(hot, seasons.size)]
+    }
   }
 }

@@ -1,0 +1,117 @@
+// Counts the patterns of hits and misses that have no hot spell.
+//
+// The misses cut a pattern into *gaps*: the runs of hits before, between and after them, which may
+// be empty. A window with enough hits reaches into at most `span` gaps, one more than the misses
+// that it has room for. So a pattern has no hot spell just when any `span` gaps in a row hold fewer
+// hits than are needed. A table counts those patterns a gap at a time, and one pass serves the
+// whole league.
+import big { Nat }
+import parallel
+import ./feat { Feat }
+import ./runs
+
+pub data Shape { hits: Size, misses: Size }
+
+// Returns, for each shape, how many of its patterns don't have the spell.
+pub fn count_spell_free(spell: Feat, shapes: [Shape]) -> List<Nat> {
+  require not spell.is_run()
+  claim result.size == shapes.size
+
+  counted = count_by_table(spell, shapes.filter(shape => outlook(spell, shape) == :open))
+  shapes.map(shape => match outlook(spell, shape) {
+    :impossible => runs.count_patterns(shape.hits, shape.misses)
+    :unavoidable => Nat.zero()
+    :open => counted.get(shape) else panic("every open shape was counted")
+  })
+}
+
+fn span(spell: Feat) -> Int { spell.window - spell.needed + 1 }
+
+// Whether the totals alone settle it.
+type Outlook = impossible | unavoidable | open
+
+fn outlook(spell: Feat, shape: Shape) -> Outlook {
+  if shape.hits < spell.needed { return :impossible }
+
+  separate_spans = (shape.misses + 1).ceil_div(span(spell))
+  if shape.hits > i128(spell.needed - 1) * separate_spans { :unavoidable } else { :open }
+}
+
+fn count_by_table(spell: Feat, shapes: [Shape]) -> Map<Shape, Nat> {
+  var counts = Map<Shape, Nat>()
+  most_misses = shapes.map(shape => shape.misses).max() else return counts
+  var table = Table(spell, slot_bits(shapes))
+  for misses in 0..=most_misses {
+    table.add_gap(most_hits(shapes.filter(shape => shape.misses >= misses)))
+    for shape in shapes {
+      if shape.misses == misses { counts[shape] = table.count(shape.hits) }
+    }
+  }
+
+  counts
+}
+
+fn most_hits(shapes: [Shape]) -> Size {
+  shapes.map(shape => shape.hits).max() else panic("there is at least one shape")
+}
+
+// n games have fewer than 2^n patterns with any one number of hits.
+fn slot_bits(shapes: [Shape]) -> Size {
+  shapes.map(shape => shape.hits + shape.misses).max() else panic("there is at least one shape")
+}
+
+// There's a cell for each way to fill the next `span - 1` gaps. It counts the ways to fill the gaps
+// so far that leave no hot spell when those follow.
+//
+// A cell packs its counts for 0, 1, 2… hits into one number, with `slot_bits` for each, so one
+// addition adds them all, and a shift adds hits. Only a count for more games than any team played
+// can overflow its slot, and that disturbs only counts for more games still, which are never read.
+//
+// Cells are sorted by their last gap, then by the one before it, and so on. So those that differ
+// only in their first gap lie side by side, in a *line*.
+type Table {
+  cells: List<Nat>,
+  line_bounds: List<Int>,
+  sources: List<Int>,  // For each cell, where `add_gap` works out its next value.
+  slot_bits: Size,
+}
+
+fn Table.new(spell: Feat, slot_bits: Size) -> Table {
+  // For each line, how many more hits its gaps could hold and still fall short.
+  var rooms: List<Int> = [spell.needed - 1]
+  for _ in 2..span(spell) {
+    rooms = rooms.flat_map(room => List.filled_by(room + 1, gap => room - gap))
+  }
+
+  var line_bounds: List<Int> = [0]
+  for line, room in rooms { line_bounds.push(line_bounds[line] + room + 1) }
+
+  // A new last gap takes up some of a line's room, and the first gap may use any of the rest.
+  var sources = List<Int>()
+  for last_gap in 0..spell.needed {
+    for line, room in rooms {
+      if last_gap <= room { sources.push(line_bounds[line] + room - last_gap) }
+    }
+  }
+
+  Table { cells: List.filled(sources.size, Nat.from_u64(1)), line_bounds, sources, slot_bits }
+}
+
+// Counts each cell's first gap as filled, and forgets the counts for more than `hit_limit` hits.
+fn Table.add_gap(edit self, hit_limit: Size) {
+  slot_bits = @slot_bits
+  parallel.parts(edit @cells, @line_bounds, (_, edit line) => {
+    for gap in 1..line.size {
+      line[gap] =
+        line[gap].shl(gap * slot_bits).add(line[gap - 1]).low_bits((hit_limit + 1) * slot_bits)
+    }
+  })
+
+  var next = List<Nat>()
+  for source in @sources { next.push(replace(edit @cells[source], Nat.zero())) }
+  @cells = next
+}
+
+// Returns how many ways the gaps so far can hold this many hits. The first cell is the one in which
+// no hits follow, as at the end of a season.
+fn Table.count(self, hits: Size) -> Nat { @cells[0].shr(hits * @slot_bits).low_bits(@slot_bits) }
