@@ -10,6 +10,10 @@ pub data Team { name: Text, results: List<Outcome> }
 pub data Totals { wins: Size, draws: Size, losses: Size }
 
 pub fn Team.totals(self) -> Totals {
+  claim result.wins == @results.count(outcome => outcome is :win)
+  claim result.losses == @results.count(outcome => outcome is :loss)
+  claim result.wins + result.draws + result.losses == @results.size
+
   Totals {
     wins: @results.count(outcome => outcome == :win),
     draws: @results.count(outcome => outcome == :draw),
