@@ -22,10 +22,13 @@ pub fn Feat.run(kind: Kind, length: Games) -> Feat { Feat { kind, needed: length
 pub fn Feat.is_run(self) -> Bool { @needed == @window }
 
 // As in "8 wins in a row".
-pub fn Feat.description(self) -> Text {
-  if @kind == :unbeaten { return "{@needed.with_noun("game", "games")} unbeaten" }
+pub fn Feat.description(self) -> Text { @description_with(@needed) }
 
-  wins = @needed.with_noun("win", "wins")
+// Describes a feat of the same sort that has another number of hits.
+pub fn Feat.description_with(self, hits: Int) -> Text {
+  if @kind == :unbeaten { return "{hits.with_noun("game", "games")} unbeaten" }
+
+  wins = hits.with_noun("win", "wins")
   if @is_run() { "{wins} in a row" } else { "{wins} in {@window} games" }
 }
 

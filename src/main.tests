@@ -1,0 +1,109 @@
+// These tests run the real main on a simulated machine.
+import server/scenarios { CommandResult, run_command, write_file }
+
+// Small enough to count by hand.
+const results = "Rovers: WWWDL\nCity: LLDWW\nAthletic: LWL\n"
+
+fn with_tool(scene: fn()) {
+  scenarios.run(main, autostart: false, files: [("league", results)], scene)
+}
+
+fn stopped(exit_code: u8, message: Str) -> CommandResult {
+  CommandResult { exit_code, stderr: "streak: {message}\n" }
+}
+
+test "the whole report on a streak" with scenarios {
+  with_tool(() => {
+    expect run_command("league rovers --wins 2") == CommandResult {
+      stdout: """
+        Claim: 2 wins in a row for Rovers
+        Supported: their best is 3 wins in a row
+
+        Team      W  D  L  Best  Chance     Qualifying  Rearrangements
+        Rovers    3  1  1     3  about 90%          18              20
+        City      2  1  2     2  about 40%          12              30
+        Athletic  1  0  2     1  zero                0               3
+
+        Rovers alone: about 90%
+          exactly 9/10
+        League-wide, assuming that teams are independent: about 94%
+          exactly 47/50
+        Thresholds for the league-wide chance: remarkable below 1%, unusual below 10%
+
+        For air: 2 wins in a row for Rovers could well be chance: if each team's results came in a random order, and assuming that teams are independent, the chance that some team in this 3-team league would do at least as well is about 94%.
+
+        """,
+    }
+  })
+}
+
+test "an unbeaten run and a hot spell, for a team that isn't listed first" with scenarios {
+  with_tool(() => {
+    unbeaten = run_command("league City --unbeaten 3").stdout
+    expect unbeaten.contains("City alone: about 30%\n  exactly 3/10\n")
+    expect unbeaten.contains("independent: about 86%\n  exactly 43/50\n")
+    expect unbeaten.contains("For air: 3 games unbeaten for City could well be chance")
+
+    hot = run_command("- City --wins 2 --within 3", input: results).stdout
+    expect hot.contains("City alone: about 70%\n  exactly 7/10\n")
+    expect hot.contains("For air: 2 wins in 3 games for City could well be chance")
+    expect hot.ends_with(" is 100%.\n")
+  })
+}
+
+test "the wording follows the thresholds by the league's chance, and not the team's"
+    with scenarios {
+  // The chance is 30% for City alone, and 86% for the league.
+  (options, phrase) = each(
+    ("--remarkable 50% --unusual 86%", "could well be chance"),
+    ("--remarkable 86% --unusual 86.01%", "looks unusual"),
+    ("--remarkable 7/8 --unusual 7/8", "looks remarkable"),
+  )
+  with_tool(() => {
+    expect run_command("league City --unbeaten 3 {options}").stdout.contains("for City {phrase}:")
+  })
+}
+
+test "a refused claim gets a reason, and nothing for air" with scenarios {
+  (claimed, reason) = each(
+    ("--wins 3", "3 wins in a row for City: their best is 2 wins in a row"),
+    ("--unbeaten 4", "4 games unbeaten for City: their best is 3 games unbeaten"),
+    ("--wins 3 --within 5", "3 wins in 5 games for City: their best is 2 wins in 5 games"),
+    ("--wins 2 --within 6", "2 wins in 6 games for City: they have played only 5 games"),
+  )
+  with_tool(() => {
+    expect run_command("league City {claimed}")
+      == stopped(1, "refused: the results don't show {reason}")
+  })
+}
+
+test "a mistake on the command line" with scenarios {
+  one_claim = "make one claim: --wins N, --wins N --within GAMES, or --unbeaten N"
+  (arguments, message) = each(
+    ("league City", one_claim),
+    ("league City --wins 2 --unbeaten 2", one_claim),
+    ("league City --unbeaten 2 --within 3", one_claim),
+    ("league City --wins 3 --within 2", "3 wins don't fit within 2 games"),
+    ("league City --wins 0", "--wins: has to be 1 or more (see --help)"),
+    (
+      "league City --wins 2 --unusual 5",
+      "--unusual has to be a chance, such as 0.5% or 1/200 (see --help)",
+    ),
+    ("league City --wins 2 --remarkable 20%", "--remarkable (20%) can't be above --unusual (10%)"),
+    ("league Town --wins 2", "no team is called Town. The teams are Rovers, City, Athletic"),
+    ("missing City --wins 2", "\"missing\": no such file or folder"),
+  )
+  with_tool(() => { expect run_command(arguments) == stopped(2, message) })
+}
+
+test "a mistake in the results" with scenarios {
+  with_tool(() => {
+    expect run_command("- City --wins 1", input: "City: W\nTown: W?")
+      == stopped(2, "line 2: '?' is not a result: use W, D or L")
+    expect run_command("- City --wins 1", input: "# Nothing yet")
+      == stopped(2, "the results have no teams")
+
+    write_file("latin1", concat(["Atl", [u8(0xe9)], "tico: W"]))
+    expect run_command("latin1 City --wins 1") == stopped(2, "the results aren't UTF-8 text")
+  })
+}
