@@ -21,6 +21,13 @@ pub fn Team.totals(self) -> Totals {
   }
 }
 
+// In a whole league, each win is another team's loss, and each draw is shared by two teams.
+pub fn is_balanced(teams: [Team]) -> Bool {
+  totals = teams.map(team => team.totals())
+  totals.sum(team => team.wins) == totals.sum(team => team.losses)
+    and totals.sum(team => team.draws) % 2 == 0
+}
+
 pub type Mistake = no_colon | no_name | no_results | not_a_result(Char) | repeated_team(Text)
 
 pub data InvalidLine { line_number: Int, mistake: Mistake }

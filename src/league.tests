@@ -42,3 +42,9 @@ test "results are read in order, and add up to the totals" (first: Outcome, rest
   expect team.totals()
     == Totals { wins: letters.count("w"), draws: letters.count("d"), losses: letters.count("l") }
 }
+
+test "a league is balanced if its wins match its losses and its draws pair up" {
+  expect is_balanced(parse("Rovers: WDL\nCity: LDW"))
+  expect not is_balanced(parse("Rovers: WDW\nCity: LDW"))
+  expect not is_balanced(parse("Rovers: WDL\nCity: LW"))
+}

@@ -2,7 +2,7 @@
 import server/scenarios { CommandResult, run_command, write_file }
 
 // Small enough to count by hand.
-const results = "Rovers: WWWDL\nCity: LLDWW\nAthletic: LWL\n"
+const results = "Rovers: WWWDL\nCity: LLDWW\nAthletic: LWLL\n"
 
 fn with_tool(scene: fn()) {
   scenarios.run(main, autostart: false, files: [("league", results)], scene)
@@ -22,7 +22,7 @@ test "the whole report on a streak" with scenarios {
         Team      W  D  L  Best  Chance     Qualifying  Rearrangements
         Rovers    3  1  1     3  about 90%          18              20
         City      2  1  2     2  about 40%          12              30
-        Athletic  1  0  2     1  zero                0               3
+        Athletic  1  0  3     1  zero                0               4
 
         Rovers alone: about 90%
           exactly 9/10
@@ -61,6 +61,14 @@ test "the wording follows the thresholds by the league's chance, and not the tea
   )
   with_tool(() => {
     expect run_command("league City --unbeaten 3 {options}").stdout.contains("for City {phrase}:")
+  })
+}
+
+test "results that can't be a whole league get a caution, just above the sentence" with scenarios {
+  with_tool(() => {
+    report = run_command("- Rovers --wins 3", input: "Rovers: WWWDL").stdout
+    expect report.contains("10%\nCaution: the teams' wins, draws and losses don't match up.")
+    expect report.contains("may be too low.\n\nFor air: ")
   })
 }
 

@@ -19,7 +19,7 @@ pub fn text(assessed: Assessment) -> Text {
     {team.name} alone: {odds(assessed.team_chances[subject.claimant])}
     League-wide, assuming that teams are independent: {odds(assessed.league_chance)}
     Thresholds for the league-wide chance: remarkable below {thresholds.remarkable}, unusual below {thresholds.unusual}
-
+    {caution(subject.teams)}
     For air: {sentence_for_air(assessed)}
 
     """
@@ -49,6 +49,12 @@ fn team_table(assessed: Assessment) -> Text {
 
 fn odds(exact: Chance) -> Text {
   "{rounding.round(exact).text()}\n  exactly {exact.in_lowest_terms().fraction()}"
+}
+
+// This isn't a refusal, since teams may also have played outside their league.
+fn caution(teams: [Team]) -> Str {
+  if league.is_balanced(teams) { return "" }
+  "Caution: the teams' wins, draws and losses don't match up. If a team or a game is missing, the league-wide chance may be too low.\n"
 }
 
 // It says what the chance rests on, since the viewers hear nothing else of the report.
