@@ -102,8 +102,9 @@ fn Table.add_gap(edit self, hit_limit: Size) {
   slot_bits = @slot_bits
   parallel.parts(edit @cells, @line_bounds, (_, edit line) => {
     for gap in 1..line.size {
-      line[gap] =
-        line[gap].shl(gap * slot_bits).add(line[gap - 1]).low_bits((hit_limit + 1) * slot_bits)
+      // Cutting before the shift, and not after it, halves the memory that the cells hold on to.
+      kept = line[gap].low_bits(max(hit_limit + 1 - gap, 0) * slot_bits)
+      line[gap] = kept.shl(gap * slot_bits).add(line[gap - 1])
     }
   })
 
