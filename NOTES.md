@@ -5,6 +5,9 @@
   desk says otherwise a league-wide chance below 1% is "remarkable" and one below 10% is "unusual".
 - **What is "at least as striking"?** Here it is the claim as it was made, or better, and of the
   same kind. If a team won nine in a row and the claim is eight, runs of eight or more are counted.
+- **How short is a "short window"?** No length is refused as such. But exact counting grows steeply
+  with the window, so the command stops at once if it would need more memory than `--memory` allows,
+  which is 4 GB unless the desk says more.
 
 ## Rules that must always hold
 1. A rearrangement counts once, however many qualifying streaks it has, and none is missed.

@@ -1,4 +1,5 @@
 // streak FILE TEAM (--wins N [--within GAMES] | --unbeaten N)
+import big { Nat }
 import cli
 import io
 import system
@@ -6,6 +7,7 @@ import ./assessment
 import ./desk { Threshold, Thresholds }
 import ./feat { Feat, Games }
 import ./league { Team }
+import ./rearrangements
 import ./report
 
 // Gives the exact chance of a streak or a hot spell, in a team's season and anywhere in its league.
@@ -18,8 +20,13 @@ data Options {
   unbeaten: Games?,  // claim N games in a row without a loss
   // say "remarkable" below this league-wide chance
   remarkable: Threshold = Threshold.whole_percent(1),
-  unusual: Threshold = Threshold.whole_percent(10),  // say "unusual" below this league-wide chance
+  // say "unusual" below this league-wide chance
+  unusual: Threshold = Threshold.whole_percent(10),
+  // stop at once if a long window would need more memory than this
+  memory: Gigabytes = 4,
 }
+
+type Gigabytes = Int where 1 <= it, "has to be 1 or more"
 
 Options is cli.Cli {
   file as "FILE",
@@ -28,13 +35,15 @@ Options is cli.Cli {
   within as "--within GAMES",
   unbeaten as "--unbeaten N",
   remarkable as "--remarkable CHANCE",
-  unusual as "--unusual CHANCE"
+  unusual as "--unusual CHANCE",
+  memory as "--memory GB"
 }
 
-table Trouble | exit_code: u8 {
-  refused     | 1
-  bad_input   | 2
-  output_lost | 3
+table Trouble  | exit_code: u8 {
+  refused      | 1
+  bad_input    | 2
+  output_lost  | 3
+  needs_memory | 4
 }
 
 type Stop { trouble: Trouble, message: Text }
@@ -72,6 +81,20 @@ fn read_league(file: cli.FileOrDash) -> List<Team> {
   teams
 }
 
+// A long window can need more memory than any machine has. With a minute to check, the desk is
+// better off hearing that now than watching the machine grind to a halt.
+fn check_memory(claimed: Feat, teams: [Team], allowed: Gigabytes) {
+  bytes = rearrangements.bytes_needed(claimed, teams.map(team => team.totals()))
+  needed = bytes.add(Nat.from_u64((1 << 30) - 1)).shr(30)
+  if needed.compare(Nat.from_u64(u64(allowed))) <= 0 { return }
+
+  fail Stop {
+    trouble: :needs_memory,
+    message: "the results show {claimed.description()}, but the exact odds need about "
+      + "{needed.decimal().with_commas()} GB of memory. Claim a shorter window, or allow that with --memory",
+  }
+}
+
 fn run(options: Options) {
   claimed = options.claimed_feat()
   thresholds = options.thresholds()
@@ -84,6 +107,7 @@ fn run(options: Options) {
     fail Stop { trouble: :refused, message: report.refusal(reason, teams[claimant], claimed) }
   }
 
+  check_memory(claimed, teams, options.memory)
   io.write_stdout(report.text(assessment.assess(supported, thresholds))) catch e {
     fail Stop { trouble: :output_lost, message: "the report is incomplete: {e}" }
   }

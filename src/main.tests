@@ -115,3 +115,15 @@ test "a mistake in the results" with scenarios {
     expect run_command("latin1 City --wins 1") == stopped(2, "the results aren't UTF-8 text")
   })
 }
+
+test "a window that needs more memory than is allowed stops before the counting" with scenarios {
+  season = "Sox: {"W".repeat(100)}{"L".repeat(62)}"
+  advice = "GB of memory. Claim a shorter window, or allow that with --memory"
+  with_tool(() => {
+    expect run_command("- Sox --wins 30 --within 40", input: season) == stopped(
+      4,
+      "the results show 30 wins in 40 games, but the exact odds need about 1,887 {advice}",
+    )
+    expect run_command("- Sox --wins 18 --within 25 --memory 1", input: season).exit_code == 4
+  })
+}

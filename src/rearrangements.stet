@@ -52,6 +52,12 @@ pub fn chances(feat: Feat, teams: [Totals]) -> List<Chance> {
   List.filled_by(teams.size, at => chance_from_patterns(feat.kind, teams[at], spell_free[at]))
 }
 
+// Returns roughly how much memory `chances` would take. Only a hot spell can need much.
+pub fn bytes_needed(feat: Feat, teams: [Totals]) -> Nat {
+  if feat.is_run() { return Nat.zero() }
+  spells.bytes_needed(feat, teams.map(totals => shape_of(feat.kind, totals)))
+}
+
 // A feat only sees hits and misses. Draws join the wins or the losses, and each pattern of hits and
 // misses stands for as many rearrangements as there are ways to place the draws in that group.
 fn shape_of(kind: Kind, totals: Totals) -> Shape {

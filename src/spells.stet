@@ -17,12 +17,25 @@ pub fn count_spell_free(spell: Feat, shapes: [Shape]) -> List<Nat> {
   require not spell.is_run()
   claim result.size == shapes.size
 
-  counted = count_by_table(spell, shapes.filter(shape => outlook(spell, shape) == :open))
+  counted = count_by_table(spell, open_shapes(spell, shapes))
   shapes.map(shape => match outlook(spell, shape) {
     :impossible => runs.count_patterns(shape.hits, shape.misses)
     :unavoidable => Nat.zero()
     :open => counted.get(shape) else panic("every open shape was counted")
   })
+}
+
+// Returns roughly how much memory `count_spell_free` would take, without taking it.
+pub fn bytes_needed(spell: Feat, shapes: [Shape]) -> Nat {
+  require not spell.is_run()
+
+  open = open_shapes(spell, shapes)
+  if open.is_empty() { return Nat.zero() }
+
+  // As measured, a cell takes half as much again as its counts, and 120 bytes besides.
+  count_bytes = (most_hits(open) + 1) * slot_bits(open) / 8
+  cells = runs.count_patterns(spell.needed - 1, span(spell) - 1)
+  cells.mul(Nat.from_u64(u64(count_bytes * 3 / 2 + 120)))
 }
 
 fn span(spell: Feat) -> Int { spell.window - spell.needed + 1 }
@@ -35,6 +48,10 @@ fn outlook(spell: Feat, shape: Shape) -> Outlook {
 
   separate_spans = (shape.misses + 1).ceil_div(span(spell))
   if shape.hits > i128(spell.needed - 1) * separate_spans { :unavoidable } else { :open }
+}
+
+fn open_shapes(spell: Feat, shapes: [Shape]) -> List<Shape> {
+  shapes.filter(shape => outlook(spell, shape) == :open)
 }
 
 fn count_by_table(spell: Feat, shapes: [Shape]) -> Map<Shape, Nat> {

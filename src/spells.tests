@@ -72,4 +72,13 @@ test "long seasons, whose counts outgrow 128 bits, agree with playing a game at 
 test "a window far longer than the season needs no table" {
   shapes = [Shape { hits: 20, misses: 18 }, Shape { hits: 19, misses: 1 }]
   expect count_spell_free(spell(20, Int.max_value()), shapes) == [Nat.zero(), Nat.from_u64(20)]
+  expect bytes_needed(spell(20, Int.max_value()), shapes).is_zero()
+}
+
+test "the estimate of memory knows how many cells the table has" {
+  (needed, window) = each((2, 3), (3, 9), (7, 10))
+  shape = Shape { hits: 7, misses: 41 }
+  cell_bytes = 192  // Its counts take 8 slots of 48 bits.
+  cells = Table(spell(needed, window), 48).cells.size
+  expect bytes_needed(spell(needed, window), [shape]) == Nat.from_u64(u64(cells * cell_bytes))
 }
