@@ -1,0 +1,45 @@
+#!/bin/sh
+# Runs the built program, $PROGRAM, on leagues of the largest size that a desk meets.
+set -eu
+
+fail() { echo "$1"; exit 1; }
+expect_text() { grep -qF -- "$1" out || fail "expected '$1', but got: $(tail -n 8 out)"; }
+
+# Prints a league of $1 teams and $2 games, in which team i has $3 + i * $4 wins and then loses.
+league() {
+  awk -v teams="$1" -v games="$2" -v least="$3" -v step="$4" 'BEGIN {
+    for (i = 0; i < teams; i++) {
+      printf "T%d: ", i
+      for (game = 0; game < games; game++) printf "%s", game < least + i * step ? "W" : "L"
+      print ""
+    }
+  }'
+}
+
+# The expected counts come from other methods: inclusion and exclusion for the streak, and a count
+# for each set of recent results, a game at a time, for the hot spell.
+league 30 162 52 2 > baseball
+"$PROGRAM" baseball T29 --wins 22 > out
+expect_text ' 47,676,051,944,753,991,679,791,265,762,660,190,300,171 '
+
+"$PROGRAM" baseball T29 --wins 15 --within 20 > out
+expect_text ' 9,599,112,773,321,098,907,045,219,749,723,099,928,609,865 '
+
+# No window of up to 20 games takes more work than this one.
+"$PROGRAM" baseball T29 --wins 11 --within 20 > out
+expect_text 'For air: 11 wins in 20 games for T29 could well be chance'
+
+# Each team keeps its 20 wins together in 11 of 30,045,015 rearrangements.
+league 360 30 20 0 | "$PROGRAM" - T0 --unbeaten 20 > out
+expect_text 'T0 alone: about 1 in 2,700,000'
+expect_text 'this 360-team league would do at least as well is about 1 in 7,500.'
+
+code=0
+"$PROGRAM" baseball T0 --wins 53 > out 2> err || code=$?
+[ "$code" = 1 ] && [ ! -s out ] || fail "expected a refusal and no report, but got code $code"
+
+if [ -w /dev/full ]; then
+  code=0
+  "$PROGRAM" baseball T0 --wins 5 > /dev/full 2> err || code=$?
+  [ "$code" = 3 ] || fail "expected code 3 for lost output, but got $code"
+fi
