@@ -17,3 +17,19 @@
    independent. Wherever it's given, that assumption is named.
 5. The wording follows the desk's thresholds, by the league-wide chance and never the team's own.
 6. Rounding never makes a streak sound rarer than it is.
+
+## Other rules
+- A season is the games that were entered. Games still to be played aren't counted or guessed at.
+- A draw ends a winning streak, and takes up a place in a window.
+- A claim of wins within more games than the team has played is refused. Another team that has played
+  fewer games than the window counts if it has that many wins, since it needed fewer games.
+- A chance that's exactly on a threshold gets the milder wording. The exact chance is compared, and
+  not the rounded one.
+- A threshold is written as 0.5% or 1/200. A bare number is refused, as is a `--remarkable` that's
+  above `--unusual`.
+- A chance of 1 in 10 or less is said as "1 in N", with N rounded down to two digits. A larger one is
+  a percentage, rounded up.
+- A team is named in full, in any mix of capitals, and its name can't have a colon. A team that's
+  listed twice, or with no results, is a mistake in the results.
+- If the league's wins don't equal its losses, or its draws don't pair up, the report cautions that
+  something may be missing. It still answers, since teams may have played outside their league.

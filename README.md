@@ -2,3 +2,76 @@
 
 A command that tells a statistics desk the exact chance of a streak or a hot spell appearing
 anywhere in a team's season, or anywhere in its league.
+
+For each team, it counts the rearrangements of that team's own wins, draws and losses that have the
+claimed feat or better. It then gives the chance that at least one team has it, assuming that teams
+are independent, and words a cautious sentence for air. Teams play each other, so that assumption
+isn't quite true, and the sentence always names it.
+
+## Running it
+Build it with `stet build -o tmp/streak`. Then give it the league's results, a team and one claim:
+
+    tmp/streak examples/league.txt "Harbour Town" --wins 8
+    tmp/streak examples/league.txt "Harbour Town" --wins 10 --within 12
+    tmp/streak examples/league.txt Northgate --unbeaten 7 --remarkable 1/500 --unusual 5%
+
+The first of those prints:
+
+    Claim: 8 wins in a row for Harbour Town
+    Supported: their best is 8 wins in a row
+
+    Team            W  D   L  Best  Chance            Qualifying  Rearrangements
+    Harbour Town   12  1   7     8  about 1 in 28         35,640       1,007,760
+    Northgate       8  6   6     4  about 1 in 9,600      12,012     116,396,280
+    Rovers          6  5   9     2  zero                       0      77,597,520
+    Mill Lane       7  3  10     2  zero                       0      22,170,720
+    Castle United  11  1   8     4  about 1 in 76         19,800       1,511,640
+    Eastfield       6  4  10     3  zero                       0      38,798,760
+
+    Harbour Town alone: about 1 in 28
+      exactly 297/8398
+    League-wide, assuming that teams are independent: about 1 in 20
+      exactly 4108856641/85425106845
+    Thresholds for the league-wide chance: remarkable below 1%, unusual below 10%
+
+    For air: 8 wins in a row for Harbour Town looks unusual: if each team's results came in a random order, and assuming that teams are independent, the chance that some team in this 6-team league would do at least as well is about 1 in 20.
+
+**The results** are a line for each team, such as `Rovers: WWDLW`, in the order they were played.
+Spaces, commas, small letters and blank lines are fine, and a line that starts with `#` is a comment.
+Give `-` as the file to read standard input.
+
+**The wording** is "looks remarkable" if the league-wide chance is below `--remarkable` (1%), "looks
+unusual" if it's below `--unusual` (10%), and otherwise "could well be chance".
+
+**The time** is under a second for a streak or an unbeaten run in a league of 30 teams and 162 games,
+and a second or two for a window of up to 20 games. Longer windows soon cost more. If one would need
+more than 4 GB, as 23 wins in 30 games can, the command says so at once, and `--memory GB` allows more.
+
+| Exit code | Meaning |
+|-|-|
+| 0 | The report was printed. |
+| 1 | The claim is refused, since the results don't support it. |
+| 2 | There's a mistake on the command line or in the results. |
+| 3 | The report couldn't be written. |
+| 4 | The window needs more memory than is allowed. |
+
+## What's proved
+These hold for every answer that's worked out, from the results as they were read.
+- For a streak or an unbeaten run, each team's count is exactly that of going through every order of
+  its true wins, draws and losses, and counting once each order that has the run.
+- For any claim, each team's total of rearrangements is exact.
+- A claim is accepted just when the team's results have it and the team has played as many games as
+  it speaks of. No other claim can be assessed.
+- The league-wide chance is exactly the chance of at least one team, given each team's counts and
+  independence. It's never below any one team's chance.
+- The wording is the one that the thresholds give the league-wide chance.
+- A rounded figure is never rarer than the exact chance. It's within one percentage point, or for "1
+  in N", the true N is less than a tenth larger. Only a certainty is rounded to 100%.
+
+That a reduced fraction equals the counted one is checked on every call.
+
+## What's only tested
+- Counting the rearrangements that have a hot spell. It's compared with sliding a window over every
+  season of up to 12 games, and with a game-by-game count for seasons of 162.
+- Reading the results and the options, each team's "best", that fractions are in lowest terms, the
+  estimate of memory, and the report's text, including that it names the assumption of independence.
