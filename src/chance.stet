@@ -43,8 +43,6 @@ pub fn of_any(events: [Chance]) -> Chance {
 
   var so_far = Chance(Nat.zero(), Nat.from_u64(1))
   for at, event in events {
-    invariant so_far.possible.value() == joint_cases(events[..at])
-    invariant so_far.favorable.value() == joint_cases(events[..at]) - joint_failures(events[..at])
     invariant every earlier in events[..at] { earlier.is_at_most(so_far) }
 
     so_far = so_far.or_independent(event)

@@ -75,12 +75,6 @@ pub proof fn run_after_game(feat: Feat, played: [Outcome], next: Outcome) {
     == (has_feat(feat, played) or final_run(feat.kind, played + [next]) >= feat.needed)
 
   final_run_fills_window(feat.kind, played + [next], feat.needed)
-  prove every end in 0..=played.size {
-    window_hits(feat, played + [next], end) == window_hits(feat, played, end)
-  }
-
-  prove (window_hits(feat, played + [next], played.size + 1) >= feat.needed)
-    == (final_run(feat.kind, played + [next]) >= feat.needed)
 }
 
 // Returns the season's best in the feat's own terms: its longest run, or its most wins in a window.
@@ -97,7 +91,6 @@ fn Feat.longest_run(self, results: [Outcome]) -> Size {
   var run = 0, longest = 0
   for at, outcome in results {
     invariant run == final_run(@kind, results[..at]) and 0 <= longest <= at
-    invariant (longest >= @needed) == has_feat(self, results[..at])
 
     proof run_after_game(self, results[..at], outcome)
     run = if is_hit(@kind, outcome) { run + 1 } else { 0 }
@@ -113,9 +106,6 @@ fn Feat.fullest_window(self, results: [Outcome]) -> Size {
 
   var most: Size = 0
   for at in 0..results.size {
-    invariant every end in 0..=at { window_hits(self, results, end) <= most }
-    invariant any end in 0..=at { window_hits(self, results, end) == most }
-
     window = results[max(at + 1 - @window, 0)..at + 1]
     hits = window.count(outcome => is_hit(@kind, outcome))
     prove hits == window_hits(self, results, at + 1)

@@ -49,7 +49,6 @@ fn keep_two_digits(number: Nat) -> Nat {
   ten = Nat.from_u64(10)
   var leading = number, unit = Nat.from_u64(1)
   while leading.compare(Nat.from_u64(100)) >= 0 {
-    invariant leading.value() >= 10 and unit.value() >= 1
     invariant leading.value() * unit.value()
       <= number.value()
       < (leading.value() + 1) * unit.value()

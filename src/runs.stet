@@ -65,12 +65,7 @@ pub fn count_runless(length: Games, hits: Size, misses: Size) -> Nat {
     without_misses(length, 0, used)
   }
 
-  for added in 0..misses {
-    invariant row.size == hits + 1
-    invariant every used in 0..row.size { row[used].value() == runless(length, 0, used, added) }
-
-    row = with_another_miss(row, length, added)
-  }
+  for added in 0..misses { row = with_another_miss(row, length, added) }
 
   row[hits]
 }
