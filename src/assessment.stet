@@ -12,6 +12,7 @@ pub type Supported {
   pub readonly feat: Feat,
 }
   claim @claimant < @teams.size and has_feat(@feat, @teams[@claimant].results)
+  claim @claimant < @teams.size and @teams[@claimant].results.size >= @feat.window
 
 pub type Refusal = too_few_games(played: Size) | falls_short(best: Size)
 
