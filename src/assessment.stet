@@ -1,7 +1,7 @@
 // Checks a commentator's claim against the results, and works out how remarkable it is.
 import ./chance { Chance, joint_cases, joint_failures }
 import ./desk { Thresholds, Wording }
-import ./feat { Feat, has_feat }
+import ./feat { Feat, has_feat, is_best }
 import ./league { Team }
 import ./rearrangements { is_count }
 
@@ -22,6 +22,15 @@ pub fn check(teams: [Team], claimant: Size, feat: Feat) -> Supported {
     == (teams[claimant].results.size >= feat.window and has_feat(feat, teams[claimant].results))
   claim if succeeds {
     result.teams == teams and result.claimant == claimant and result.feat == feat
+  }
+
+  // The reason for a refusal is true.
+  claim if fails :too_few_games(played) {
+    played == teams[claimant].results.size and played < feat.window
+  }
+
+  claim if fails :falls_short(best) {
+    is_best(feat, teams[claimant].results, best) and best < feat.needed
   }
 
   results = teams[claimant].results

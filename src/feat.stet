@@ -77,24 +77,46 @@ pub proof fn run_after_game(feat: Feat, played: [Outcome], next: Outcome) {
   final_run_fills_window(feat.kind, played + [next], feat.needed)
 }
 
-// Returns the season's best in the feat's own terms: its longest run, or its most wins in a window.
-pub fn Feat.best_in(self, results: [Outcome]) -> Size {
-  claim (result >= @needed) == has_feat(self, results)
+// Whether this is the season's best in the feat's own terms. It has every run up to that length and
+// none longer, or that many wins in some window and more in none.
+pub spec fn is_best(feat: Feat, results: [Outcome], best: Size) -> Bool {
+  if feat.needed == feat.window {
+    return every length: Games {
+      has_feat(Feat.run(feat.kind, length), results) == (length <= best)
+    }
+  }
 
-  if @is_run() { @longest_run(results) } else { @fullest_window(results) }
+  (every end in 0..=results.size { window_hits(feat, results, end) <= best })
+    and any end in 0..=results.size { window_hits(feat, results, end) == best }
 }
 
-fn Feat.longest_run(self, results: [Outcome]) -> Size {
-  require @needed == @window
+// Returns the season's longest run, or its most wins in a window.
+pub fn Feat.best_in(self, results: [Outcome]) -> Size {
+  claim is_best(self, results, result)
   claim (result >= @needed) == has_feat(self, results)
+
+  if @is_run() { longest_run(@kind, results) } else { @fullest_window(results) }
+}
+
+fn longest_run(kind: Kind, results: [Outcome]) -> Size {
+  claim every length: Games {
+    has_feat(Feat.run(kind, length), results) == (length <= result)
+  }
 
   var run = 0, longest = 0
   for at, outcome in results {
-    invariant run == final_run(@kind, results[..at]) and 0 <= longest <= at
+    invariant run == final_run(kind, results[..at]) and 0 <= longest <= at
+    invariant every length: Games {
+      has_feat(Feat.run(kind, length), results[..at]) == (length <= longest)
+    }
 
-    proof run_after_game(self, results[..at], outcome)
-    run = if is_hit(@kind, outcome) { run + 1 } else { 0 }
+    run = if is_hit(kind, outcome) { run + 1 } else { 0 }
     longest = max(longest, run)
+    prove every length: Games {
+      has_feat(Feat.run(kind, length), results[..at + 1]) == (length <= longest)
+    } by {
+      run_after_game(Feat.run(kind, length), results[..at], outcome)
+    }
   }
 
   longest

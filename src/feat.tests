@@ -26,3 +26,14 @@ test "a feat is described as a commentator would say it" {
   expect spell(9, 10).description() == "9 wins in 10 games"
   expect spell(1, 3).description() == "1 win in 3 games"
 }
+
+test "the best run is the longest, whatever length was claimed" (
+  results: List<Outcome>,
+  claimed: Games,
+) {
+  letters = results.map(outcome => outcome.name[..1]).join("")
+  streaks = letters.replace("d", "l").split('l').map(run => run.size)
+  expect Feat.run(:winning, claimed).best_in(results) == streaks.max()
+  expect Feat.run(:unbeaten, claimed).best_in(results)
+    == letters.split('l').map(run => run.size).max()
+}
