@@ -1,14 +1,13 @@
 // Counts the patterns of hits and misses that have no hot spell.
 //
-// The misses cut a pattern into *gaps*: the runs of hits before, between and after them, which may
-// be empty. A window with enough hits reaches into at most `span` gaps, one more than the misses
-// that it has room for. So a pattern has no hot spell just when any `span` gaps in a row hold fewer
-// hits than are needed. A table counts those patterns a gap at a time, and one pass serves the
-// whole league.
+// A pattern has no hot spell just when any `span` gaps in a row hold fewer hits than are needed
+// (see gaps.stet). A table counts those patterns a gap at a time, and one pass serves the whole
+// league.
 import big { Nat }
 import parallel
 import ./feat { Feat }
-import ./runs
+import ./gaps { empty_gaps, slack, without_spell }
+import ./runs { patterns }
 
 pub data Shape { hits: Size, misses: Size }
 
@@ -44,10 +43,21 @@ fn span(spell: Feat) -> Int { spell.window - spell.needed + 1 }
 type Outlook = impossible | unavoidable | open
 
 fn outlook(spell: Feat, shape: Shape) -> Outlook {
-  if shape.hits < spell.needed { return :impossible }
+  spec counted = without_spell(spell, shape.hits, shape.misses)
+  claim if result == :impossible { counted == patterns(shape.hits, shape.misses) }
+  claim if result == :unavoidable { counted == 0 }
+
+  spec start = empty_gaps(slack(spell))
+  if shape.hits < spell.needed {
+    proof gaps.always_spell_free(spell.needed, start, 0, shape.hits, shape.misses)
+    return :impossible
+  }
 
   separate_spans = (shape.misses + 1).ceil_div(span(spell))
-  if shape.hits > i128(spell.needed - 1) * separate_spans { :unavoidable } else { :open }
+  if shape.hits <= i128(spell.needed - 1) * separate_spans { return :open }
+
+  proof gaps.never_spell_free(spell.needed, start, 0, shape.hits, shape.misses, separate_spans, 0)
+  :unavoidable
 }
 
 fn open_shapes(spell: Feat, shapes: [Shape]) -> List<Shape> {
