@@ -7,6 +7,7 @@ import big { Nat }
 import parallel
 import ./feat { Feat }
 import ./gaps { empty_gaps, slack, without_spell }
+import ./layout { Layout }
 import ./runs { patterns }
 
 pub data Shape { hits: Size, misses: Size }
@@ -93,41 +94,19 @@ fn slot_bits(shapes: [Shape]) -> Size {
 // A cell packs its counts for 0, 1, 2… hits into one number, with `slot_bits` for each, so one
 // addition adds them all, and a shift adds hits. Only a count for more games than any team played
 // can overflow its slot, and that disturbs only counts for more games still, which are never read.
-//
-// Cells are sorted by their last gap, then by the one before it, and so on. So those that differ
-// only in their first gap lie side by side, in a *line*.
-type Table {
-  cells: List<Nat>,
-  line_bounds: List<Int>,
-  sources: List<Int>,  // For each cell, where `add_gap` works out its next value.
-  slot_bits: Size,
-}
+type Table { layout: Layout, cells: List<Nat>, slot_bits: Size }
 
 fn Table.new(spell: Feat, slot_bits: Size) -> Table {
-  // For each line, how many more hits its gaps could hold and still fall short.
-  var rooms: List<Int> = [spell.needed - 1]
-  for _ in 2..span(spell) {
-    rooms = rooms.flat_map(room => List.filled_by(room + 1, gap => room - gap))
-  }
+  require not spell.is_run()
 
-  var line_bounds: List<Int> = [0]
-  for line, room in rooms { line_bounds.push(line_bounds[line] + room + 1) }
-
-  // A new last gap takes up some of a line's room, and the first gap may use any of the rest.
-  var sources = List<Int>()
-  for last_gap in 0..spell.needed {
-    for line, room in rooms {
-      if last_gap <= room { sources.push(line_bounds[line] + room - last_gap) }
-    }
-  }
-
-  Table { cells: List.filled(sources.size, Nat.from_u64(1)), line_bounds, sources, slot_bits }
+  layout = Layout(spell)
+  Table { cells: List.filled(layout.sources.size, Nat.from_u64(1)), layout, slot_bits }
 }
 
 // Counts each cell's first gap as filled, and forgets the counts for more than `hit_limit` hits.
 fn Table.add_gap(edit self, hit_limit: Size) {
   slot_bits = @slot_bits
-  parallel.parts(edit @cells, @line_bounds, (_, edit line) => {
+  parallel.parts(edit @cells, @layout.line_bounds, (_, edit line) => {
     for gap in 1..line.size {
       // Cutting before the shift, and not after it, halves the memory that the cells hold on to.
       kept = line[gap].low_bits(max(hit_limit + 1 - gap, 0) * slot_bits)
@@ -136,7 +115,7 @@ fn Table.add_gap(edit self, hit_limit: Size) {
   })
 
   var next = List<Nat>()
-  for source in @sources { next.push(replace(edit @cells[source], Nat.zero())) }
+  for source in @layout.sources { next.push(replace(edit @cells[source], Nat.zero())) }
   @cells = next
 }
 
