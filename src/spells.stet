@@ -9,6 +9,7 @@ import ./feat { Feat }
 import ./gaps { empty_gaps, slack, without_spell }
 import ./layout { Layout }
 import ./runs { patterns }
+import ./slots
 
 pub data Shape { hits: Size, misses: Size }
 
@@ -108,9 +109,7 @@ fn Table.add_gap(edit self, hit_limit: Size) {
   slot_bits = @slot_bits
   parallel.parts(edit @cells, @layout.line_bounds, (_, edit line) => {
     for gap in 1..line.size {
-      // Cutting before the shift, and not after it, halves the memory that the cells hold on to.
-      kept = line[gap].low_bits(max(hit_limit + 1 - gap, 0) * slot_bits)
-      line[gap] = kept.shl(gap * slot_bits).add(line[gap - 1])
+      line[gap] = slots.add_moved(line[gap - 1], line[gap], gap, slot_bits, hit_limit)
     }
   })
 
@@ -121,4 +120,4 @@ fn Table.add_gap(edit self, hit_limit: Size) {
 
 // Returns how many ways the gaps so far can hold this many hits. The first cell is the one in which
 // no hits follow, as at the end of a season.
-fn Table.count(self, hits: Size) -> Nat { @cells[0].shr(hits * @slot_bits).low_bits(@slot_bits) }
+fn Table.count(self, hits: Size) -> Nat { slots.read(@cells[0], hits, @slot_bits) }
