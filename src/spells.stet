@@ -4,12 +4,10 @@
 // (see gaps.stet). A table counts those patterns a gap at a time, and one pass serves the whole
 // league.
 import big { Nat }
-import parallel
 import ./feat { Feat }
 import ./gaps { empty_gaps, slack, without_spell }
-import ./layout { Layout }
 import ./runs { patterns }
-import ./slots
+import ./spell_table { Table }
 
 pub data Shape { hits: Size, misses: Size }
 
@@ -17,6 +15,9 @@ pub data Shape { hits: Size, misses: Size }
 pub fn count_spell_free(spell: Feat, shapes: [Shape]) -> List<Nat> {
   require not spell.is_run()
   claim result.size == shapes.size
+  claim every at, shape in shapes {
+    result[at].value() == without_spell(spell, shape.hits, shape.misses)
+  }
 
   counted = count_by_table(spell, open_shapes(spell, shapes))
   shapes.map(shape => match outlook(spell, shape) {
@@ -67,12 +68,33 @@ fn open_shapes(spell: Feat, shapes: [Shape]) -> List<Shape> {
 }
 
 fn count_by_table(spell: Feat, shapes: [Shape]) -> Map<Shape, Nat> {
+  proved require spell.needed < spell.window, every shape in shapes { shape.hits >= 1 }
+  claim every shape in shapes { result.has(shape) }
+  claim every shape, count in result {
+    count.value() == without_spell(spell, shape.hits, shape.misses)
+  }
+
   var counts = Map<Shape, Nat>()
-  most_misses = shapes.map(shape => shape.misses).max() else return counts
-  var table = Table(spell, slot_bits(shapes))
-  for misses in 0..=most_misses {
+  if shapes.is_empty() { return counts }
+
+  spec bits = slot_bits(shapes)
+  var table = Table(spell, slot_bits(shapes), most_hits(shapes))
+  for misses in 0..most_misses(shapes) + 1 {
+    invariant table.layout.spell == spell and table.slot_bits == bits and table.gap_count == misses
+    invariant every shape in shapes {
+      if shape.misses < misses { counts.has(shape) } else { shape.hits <= table.hit_limit }
+    }
+
+    invariant every shape, count in counts {
+      count.value() == without_spell(spell, shape.hits, shape.misses)
+    }
+
     table.add_gap(most_hits(shapes.filter(shape => shape.misses >= misses)))
-    for shape in shapes {
+    spec before = counts
+    for at, shape in shapes {
+      invariant every earlier, _ in before { counts.has(earlier) }
+      invariant every done in shapes[..at] { done.misses != misses or counts.has(done) }
+
       if shape.misses == misses { counts[shape] = table.count(shape.hits) }
     }
   }
@@ -81,43 +103,21 @@ fn count_by_table(spell: Feat, shapes: [Shape]) -> Map<Shape, Nat> {
 }
 
 fn most_hits(shapes: [Shape]) -> Size {
+  claim every shape in shapes { shape.hits <= result }
+  claim any shape in shapes { shape.hits == result }
+
   shapes.map(shape => shape.hits).max() else panic("there is at least one shape")
+}
+
+fn most_misses(shapes: [Shape]) -> Size {
+  claim every shape in shapes { shape.misses <= result }
+
+  shapes.map(shape => shape.misses).max() else panic("there is at least one shape")
 }
 
 // n games have fewer than 2^n patterns with any one number of hits.
 fn slot_bits(shapes: [Shape]) -> Size {
+  claim every shape in shapes { shape.hits + shape.misses <= result }
+
   shapes.map(shape => shape.hits + shape.misses).max() else panic("there is at least one shape")
 }
-
-// There's a cell for each way to fill the next `span - 1` gaps. It counts the ways to fill the gaps
-// so far that leave no hot spell when those follow.
-//
-// A cell packs its counts for 0, 1, 2… hits into one number, with `slot_bits` for each, so one
-// addition adds them all, and a shift adds hits. Only a count for more games than any team played
-// can overflow its slot, and that disturbs only counts for more games still, which are never read.
-type Table { layout: Layout, cells: List<Nat>, slot_bits: Size }
-
-fn Table.new(spell: Feat, slot_bits: Size) -> Table {
-  require not spell.is_run()
-
-  layout = Layout(spell)
-  Table { cells: List.filled(layout.sources.size, Nat.from_u64(1)), layout, slot_bits }
-}
-
-// Counts each cell's first gap as filled, and forgets the counts for more than `hit_limit` hits.
-fn Table.add_gap(edit self, hit_limit: Size) {
-  slot_bits = @slot_bits
-  parallel.parts(edit @cells, @layout.line_bounds, (_, edit line) => {
-    for gap in 1..line.size {
-      line[gap] = slots.add_moved(line[gap - 1], line[gap], gap, slot_bits, hit_limit)
-    }
-  })
-
-  var next = List<Nat>()
-  for source in @layout.sources { next.push(replace(edit @cells[source], Nat.zero())) }
-  @cells = next
-}
-
-// Returns how many ways the gaps so far can hold this many hits. The first cell is the one in which
-// no hits follow, as at the end of a season.
-fn Table.count(self, hits: Size) -> Nat { slots.read(@cells[0], hits, @slot_bits) }
