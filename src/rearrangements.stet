@@ -3,6 +3,7 @@
 import big { Nat }
 import ./chance { Chance }
 import ./feat { Feat, Kind, final_run, has_feat }
+import ./gaps { recent_gaps, spell_free, without_spell }
 import ./league { Outcome, Totals }
 import ./runs { patterns, runless }
 import ./spells { Shape }
@@ -33,12 +34,10 @@ pub spec fn qualifying(feat: Feat, played: [Outcome], wins: Int, draws: Int, los
     + qualifying(feat, played + [:loss], wins, draws, losses - 1)
 }
 
-// Whether this is a team's qualifying rearrangements out of all of them. For a hot spell it speaks
-// only of the second number, since the first is only tested.
+// Whether this is a team's qualifying rearrangements out of all of them.
 pub spec fn is_count(chance: Chance, feat: Feat, totals: Totals) -> Bool {
   chance.possible.value() == orders(totals.wins, totals.draws, totals.losses)
-    and (feat.needed < feat.window
-      or chance.favorable.value() == qualifying(feat, [], totals.wins, totals.draws, totals.losses))
+    and chance.favorable.value() == qualifying(feat, [], totals.wins, totals.draws, totals.losses)
 }
 
 // Returns, for each team, its rearrangements that have the feat out of all of its rearrangements.
@@ -48,8 +47,8 @@ pub fn chances(feat: Feat, teams: [Totals]) -> List<Chance> {
 
   if feat.is_run() { return teams.map(totals => chance_of_run(feat, totals)) }
 
-  spell_free = spells.count_spell_free(feat, teams.map(totals => shape_of(feat.kind, totals)))
-  List.filled_by(teams.size, at => chance_from_patterns(feat.kind, teams[at], spell_free[at]))
+  counted = spells.count_spell_free(feat, teams.map(totals => shape_of(feat.kind, totals)))
+  List.filled_by(teams.size, at => chance_of_spell(feat, teams[at], counted[at]))
 }
 
 // Returns roughly how much memory `chances` would take. Only a hot spell can need much.
@@ -89,6 +88,16 @@ fn chance_of_run(run: Feat, totals: Totals) -> Chance {
   proof unbeaten_runs_by_pattern(run, [], totals.wins, totals.draws, totals.losses)
   shape = shape_of(run.kind, totals)
   chance_from_patterns(run.kind, totals, runs.count_runless(run.needed, shape.hits, shape.misses))
+}
+
+// Returns the chance of a hot spell, given how many patterns of hits and misses don't have it.
+fn chance_of_spell(spell: Feat, totals: Totals, without: Nat) -> Chance {
+  proved require spell.kind == :winning
+  proved require without.value() == without_spell(spell, totals.wins, totals.draws + totals.losses)
+  claim is_count(result, spell, totals)
+
+  proof spells_by_pattern(spell, [], totals.wins, totals.draws, totals.losses)
+  chance_from_patterns(spell.kind, totals, without)
 }
 
 proof fn orders_by_pattern(wins: Int, draws: Int, losses: Int) {
@@ -152,5 +161,31 @@ proof fn unbeaten_runs_by_pattern(
     unbeaten_runs_by_pattern(run, played + [:win], wins - 1, draws, losses)
     unbeaten_runs_by_pattern(run, played + [:draw], wins, draws - 1, losses)
     unbeaten_runs_by_pattern(run, played + [:loss], wins, draws, losses - 1)
+  }
+}
+
+// The patterns of hits and misses that leave the season with the spell, if they follow `played`.
+spec fn patterns_with_spell(spell: Feat, played: [Outcome], hits: Int, misses: Int) -> Int {
+  if has_feat(spell, played) { return patterns(hits, misses) }
+
+  run = final_run(spell.kind, played)
+  patterns(hits, misses) - spell_free(spell.needed, recent_gaps(spell, played), run, hits, misses)
+}
+
+proof fn spells_by_pattern(spell: Feat, played: [Outcome], wins: Int, draws: Int, losses: Int) {
+  require spell.kind == :winning
+  require has_feat(spell, played)
+    or recent_gaps(spell, played).sum() + final_run(spell.kind, played) < spell.needed
+  claim qualifying(spell, played, wins, draws, losses)
+    == patterns_with_spell(spell, played, wins, draws + losses) * patterns(losses, draws)
+  decreases max(wins + draws + losses + 1, 0)
+
+  if wins >= 0 and draws >= 0 and losses >= 0 {
+    gaps.spell_after_game(spell, played, :win)
+    gaps.spell_after_game(spell, played, :draw)
+    gaps.spell_after_game(spell, played, :loss)
+    spells_by_pattern(spell, played + [:win], wins - 1, draws, losses)
+    spells_by_pattern(spell, played + [:draw], wins, draws - 1, losses)
+    spells_by_pattern(spell, played + [:loss], wins, draws, losses - 1)
   }
 }
