@@ -44,14 +44,100 @@ pub fn InvalidLine.message(self) -> Text {
   "line {@line_number}: {explanation}"
 }
 
+// The lines that enter a team: all but blank ones and comments.
+pub spec fn entries(lines: [Str]) -> [Str] {
+  last = lines.last() else return []
+  line = unicode.trim(last)
+  earlier = entries(lines[..lines.size - 1])
+  if line.size == 0 or line[0] == '#' { earlier } else { earlier + [line] }
+}
+
+// The result that each letter stands for, in order.
+pub spec fn spelled(letters: [Char]) -> [Outcome] { letters.flat_map(letter => outcome_of(letter)) }
+
+spec fn outcome_of(letter: Char) -> List<Outcome> {
+  if letter == 'W' or letter == 'w' { return [:win] }
+  if letter == 'D' or letter == 'd' { return [:draw] }
+  if letter == 'L' or letter == 'l' { [:loss] } else { [] }
+}
+
+spec fn is_allowed(letter: Char) -> Bool {
+  outcome_of(letter).size == 1 or letter == ',' or letter.is_space()
+}
+
+// Whether a line is a name, a colon and some results, with only commas and spaces among them.
+pub spec fn is_well_formed(line: Str) -> Bool {
+  (before, some(after)) = line.cut(':') else return false
+  letters = after.chars.remaining()
+  unicode.trim(before).size > 0
+    and spelled(letters).size > 0
+    and every letter in letters { is_allowed(letter) }
+}
+
+// Whether this is the team on that line, with all of its results.
+pub spec fn Team.is_on(self, line: Str) -> Bool {
+  (before, some(after)) = line.cut(':') else return false
+  is_well_formed(line)
+    and @name == printable_name(before)
+    and @results == spelled(after.chars.remaining())
+}
+
+// Whether these are just the teams that the text enters, in its order.
+pub spec fn are_teams_in(teams: [Team], text: Str) -> Bool {
+  lines = entries(text.trim_prefix("\u{feff}").lines())
+  teams.size == lines.size and every at, line in lines { teams[at].is_on(line) }
+}
+
+// What tells one line's team from another's.
+pub spec fn key_on(line: Str) -> Text { unicode.name_key(printable_name(line.cut(':').0)) }
+
+// Whether some line that enters a team is malformed, or names the same team as an earlier one.
+pub spec fn has_mistake(text: Str) -> Bool {
+  lines = entries(text.trim_prefix("\u{feff}").lines())
+  any at, line in lines {
+    not is_well_formed(line) or any earlier in lines[..at] { key_on(earlier) == key_on(line) }
+  }
+}
+
+proof fn entries_grow(lines: [Str], count: Int) {
+  require 0 <= count <= lines.size
+  claim entries(lines[..count]).is_prefix_of(entries(lines))
+
+  if count < lines.size { entries_grow(lines[..lines.size - 1], count) }
+}
+
 // Reads every team, or fails at the first mistake, since a team that was left out would make a
 // streak look rarer than it is.
 pub fn parse(text: Str) -> List<Team> {
+  claim if succeeds { are_teams_in(result, text) }
+
+  // No team is counted twice.
+  claim if succeeds {
+    every at, team in result {
+      every earlier in result[..at] {
+        unicode.name_key(earlier.name) != unicode.name_key(team.name)
+      }
+    }
+  }
+
+  // Results that have no mistake are never refused.
+  claim if fails { has_mistake(text) }
+
   var teams = List<Team>(), names = Set<Text>()
-  for index, raw_line in text.trim_prefix("\u{feff}").lines() {
+  lines = text.trim_prefix("\u{feff}").lines()
+  for index, raw_line in lines {
+    invariant teams.size == entries(lines[..index]).size
+    invariant every at, line in entries(lines[..index]) { teams[at].is_on(line) }
+    invariant every team in teams { names.has(unicode.name_key(team.name)) }
+    invariant every key in names {
+      any team in teams { unicode.name_key(team.name) == key }
+    }
+
     line = unicode.trim(raw_line)
     if line.is_empty() or line.starts_with("#") { continue }
 
+    proof entries_grow(lines, index + 1)
+    prove entries(lines)[teams.size] == line
     line_number = index + 1
     team = parse_team(line) catch mistake { fail InvalidLine { line_number, mistake } }
     if not names.add(unicode.name_key(team.name)) {
@@ -65,12 +151,27 @@ pub fn parse(text: Str) -> List<Team> {
 }
 
 fn parse_team(line: Str) -> Team {
+  claim succeeds == is_well_formed(line)
+  claim if succeeds { result.is_on(line) }
+
   (before, some(after)) = line.cut(':') else fail Mistake.no_colon
+  prove is_utf8(before) and is_utf8(after) and before.size + after.size < line.size
   name = printable_name(before)
   if name.is_empty() { fail Mistake.no_name }
 
+  results = parse_results(after.char_list())
+  if results.is_empty() { fail Mistake.no_results }
+  Team { name, results }
+}
+
+fn parse_results(letters: [Char]) -> List<Outcome> {
+  claim succeeds == every letter in letters { is_allowed(letter) }
+  claim if succeeds { result == spelled(letters) }
+
   var results = List<Outcome>()
-  for letter in after.chars {
+  for at, letter in letters {
+    invariant results == spelled(letters[..at])
+
     match letter {
       'W' | 'w' => results.push(:win)
       'D' | 'd' => results.push(:draw)
@@ -80,14 +181,27 @@ fn parse_team(line: Str) -> Team {
     }
   }
 
-  if results.is_empty() { fail Mistake.no_results }
-  Team { name, results }
+  results
 }
 
-fn printable_name(typed: Str) -> Text { printf.replace_control_chars(unicode.trim(typed)) }
+fn printable_name(typed: Str) -> Text {
+  claim result == unicode.trim(typed)
+    or unicode.trim(typed).chars.remaining().any(letter => letter.is_unsafe_to_print())
+
+  printf.replace_control_chars(unicode.trim(typed))
+}
 
 // Returns the position of the team with this name, in any mix of capitals.
 pub fn find(teams: [Team], name: Str) -> Size? {
+  spec sought = unicode.name_key(printable_name(name))
+  claim if result is some(at) {
+    at < teams.size and unicode.name_key(teams[at].name) == sought
+  }
+
+  claim if result is none {
+    every team in teams { unicode.name_key(team.name) != sought }
+  }
+
   key = unicode.name_key(printable_name(name))
   teams.find_where(team => unicode.name_key(team.name) == key)
 }

@@ -43,8 +43,28 @@ test "results are read in order, and add up to the totals" (first: Outcome, rest
     == Totals { wins: letters.count("w"), draws: letters.count("d"), losses: letters.count("l") }
 }
 
+type Line = blank | comment | team(first: Outcome, rest: List<Outcome>)
+
+test "every team is read, whatever lies between them" (lines: List<Line>, is_windows: Bool) {
+  var typed = List<Text>(), teams = List<Team>()
+  for at, line in lines {
+    match line {
+      :blank => typed.push(" \t")
+      :comment => typed.push("  # Team {at}: WWW")
+      :team(first, rest) => {
+        results = [first] + rest
+        typed.push("Team #{at}: {results.map(outcome => outcome.name[..1]).join(", ")}")
+        teams.push(Team { name: "Team #{at}", results })
+      }
+    }
+  }
+
+  expect parse(typed.join(if is_windows { "\r\n" } else { "\n" })) == teams
+}
+
 test "a league is balanced if its wins match its losses and its draws pair up" {
   expect is_balanced(parse("Rovers: WDL\nCity: LDW"))
   expect not is_balanced(parse("Rovers: WDW\nCity: LDW"))
+  expect not is_balanced(parse("Rovers: LDL\nCity: LDW"))
   expect not is_balanced(parse("Rovers: WDL\nCity: LW"))
 }
