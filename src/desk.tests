@@ -4,6 +4,8 @@ test "a threshold is a percentage or a fraction" {
   expect Threshold.read("5%")?.chance == out_of(5, 100)
   expect Threshold.read("0.25%")?.chance == out_of(25, 10_000)
   expect Threshold.read("100%")?.chance == out_of(100, 100)
+  expect Threshold.read("12.050%")?.chance == out_of(12_050, 100_000)
+  expect Threshold.read(".5%")?.chance == out_of(5, 1000)
   expect Threshold.read("1/200")?.chance == out_of(1, 200)
 }
 
