@@ -76,4 +76,12 @@ fn divide_exactly(number: Nat, divisor: Nat) -> Nat {
 }
 
 // As in "3/28".
-pub fn Chance.fraction(self) -> Text { "{@favorable}/{@possible}" }
+pub fn Chance.fraction(self) -> Text {
+  claim result == @in_figures()
+
+  "{@favorable}/{@possible}"
+}
+
+pub spec fn Chance.in_figures(self) -> [u8] {
+  signed_decimal(@favorable.value()) + "/".bytes + signed_decimal(@possible.value())
+}

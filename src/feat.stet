@@ -26,6 +26,8 @@ pub fn Feat.description(self) -> Text { @description_with(@needed) }
 
 // Describes a feat of the same sort that has another number of hits.
 pub fn Feat.description_with(self, hits: Int) -> Text {
+  claim result.starts_with(decimal_with_commas(hits) + " ".bytes)
+
   if @kind == :unbeaten { return "{hits.with_noun("game", "games")} unbeaten" }
 
   wins = hits.with_noun("win", "wins")

@@ -3,17 +3,77 @@
 import unicode
 import ./assessment { Assessment, Refusal }
 import ./chance { Chance }
-import ./feat { Feat }
+import ./desk { Wording }
+import ./feat { Feat, is_best }
 import ./league { Team }
-import ./rounding
+import ./rounding { Rounded }
+
+// Whether a sentence may go on air. It opens with the number that was claimed, has the wording that
+// the thresholds call for, names the assumption, and ends with a figure that's true to the
+// league-wide chance.
+pub spec fn is_fit_for_air(sentence: [u8], assessed: Assessment) -> Bool {
+  name = assessed.subject.teams[assessed.subject.claimant].name
+  sentence.starts_with(decimal_with_commas(assessed.subject.feat.needed) + " ".bytes)
+    and sentence.contains(" for ".bytes + name.bytes + verdict(assessed.wording))
+    and sentence.contains("assuming that teams are independent")
+    and any figure: Rounded {
+      figure.is_fair_to(assessed.league_chance)
+        and sentence.ends_with(
+          "league would do at least as well is ".bytes + figure.in_words() + ".".bytes
+        )
+    }
+}
+
+spec fn verdict(wording: Wording) -> [u8] {
+  match wording {
+    :remarkable => " looks remarkable: ".bytes
+    :unusual => " looks unusual: ".bytes
+    :ordinary => " could well be chance: ".bytes
+  }
+}
+
+// Whether these words give a figure that's true to the chance, and then a fraction that equals it.
+pub spec fn are_odds_of(words: [u8], chance: Chance) -> Bool {
+  any figure: Rounded {
+    any exact: Chance {
+      figure.is_fair_to(chance)
+        and exact.is_at_most(chance)
+        and chance.is_at_most(exact)
+        and words == figure.in_words() + "\n  exactly ".bytes + exact.in_figures()
+    }
+  }
+}
+
+// Whether a report gives each chance under its own label, and ends with a sentence for air.
+pub spec fn is_report_on(report: [u8], assessed: Assessment) -> Bool {
+  (any own: Text {
+    any league_wide: Text {
+      are_odds_of(own, assessed.team_chances[assessed.subject.claimant])
+        and are_odds_of(league_wide, assessed.league_chance)
+        and report.contains(
+          " alone: ".bytes
+            + own.bytes
+            + "\nLeague-wide, assuming that teams are independent: ".bytes
+            + league_wide.bytes
+            + "\n".bytes
+        )
+    }
+  })
+    and any sentence: Text {
+      is_fit_for_air(sentence, assessed)
+        and report.ends_with("\nFor air: ".bytes + sentence.bytes + "\n".bytes)
+    }
+}
 
 pub fn text(assessed: Assessment) -> Text {
+  claim is_report_on(result, assessed)
+
   subject = assessed.subject
   team = subject.teams[subject.claimant]
   thresholds = assessed.thresholds
   """
     Claim: {subject.feat.description()} for {team.name}
-    Supported: their best is {subject.feat.description_with(subject.feat.best_in(team.results))}
+    Supported: their best is {best_of(team, subject.feat)}
 
     {team_table(assessed)}
     {team.name} alone: {odds(assessed.team_chances[subject.claimant])}
@@ -25,29 +85,68 @@ pub fn text(assessed: Assessment) -> Text {
     """
 }
 
-fn team_table(assessed: Assessment) -> Text {
-  var rows: List<List<Text>> = [
-    ["Team", "W", "D", "L", "Best", "Chance", "Qualifying", "Rearrangements"],
-  ]
-  for at, team in assessed.subject.teams {
-    totals = team.totals()
-    counted = assessed.team_chances[at]
-    rows.push([
-      team.name,
-      "{totals.wins}",
-      "{totals.draws}",
-      "{totals.losses}",
-      "{assessed.subject.feat.best_in(team.results)}",
-      rounding.round(counted).text(),
-      counted.favorable.decimal().with_commas(),
-      counted.possible.decimal().with_commas(),
-    ])
+fn best_of(team: Team, feat: Feat) -> Text {
+  claim any best: Size {
+    is_best(feat, team.results, best) and result.starts_with(decimal_with_commas(best) + " ".bytes)
   }
 
+  feat.description_with(feat.best_in(team.results))
+}
+
+fn team_table(assessed: Assessment) -> Text {
+  heading: List<Text> = ["Team", "W", "D", "L", "Best", "Chance", "Qualifying", "Rearrangements"]
+  rows = [heading] + team_rows(assessed)
   unicode.format_table(rows, [:left, :right, :right, :right, :right, :left, :right, :right])
 }
 
+// Whether these are a team's name, its totals, its best, a true figure for its chance, and its
+// counts.
+spec fn is_row_of(row: [Text], team: Team, feat: Feat, counted: Chance) -> Bool {
+  row.size == 8
+    and row[0] == team.name
+    and row[1] == signed_decimal(team.results.count(outcome => outcome == :win))
+    and row[2] == signed_decimal(team.results.count(outcome => outcome == :draw))
+    and row[3] == signed_decimal(team.results.count(outcome => outcome == :loss))
+    and (any best: Size {
+      is_best(feat, team.results, best) and row[4] == signed_decimal(best)
+    })
+    and (any figure: Rounded { figure.is_fair_to(counted) and row[5] == figure.in_words() })
+    and row[6] == decimal_with_commas(counted.favorable.value())
+    and row[7] == decimal_with_commas(counted.possible.value())
+}
+
+fn team_rows(assessed: Assessment) -> List<List<Text>> {
+  claim result.size == assessed.subject.teams.size
+  claim every at, team in assessed.subject.teams {
+    is_row_of(result[at], team, assessed.subject.feat, assessed.team_chances[at])
+  }
+
+  teams = assessed.subject.teams
+  List.filled_by(
+    teams.size,
+    at => team_row(teams[at], assessed.subject.feat, assessed.team_chances[at]),
+  )
+}
+
+fn team_row(team: Team, feat: Feat, counted: Chance) -> List<Text> {
+  claim is_row_of(result, team, feat, counted)
+
+  totals = team.totals()
+  [
+    team.name,
+    "{totals.wins}",
+    "{totals.draws}",
+    "{totals.losses}",
+    "{feat.best_in(team.results)}",
+    rounding.round(counted).text(),
+    counted.favorable.decimal().with_commas(),
+    counted.possible.decimal().with_commas(),
+  ]
+}
+
 fn odds(exact: Chance) -> Text {
+  claim are_odds_of(result, exact)
+
   "{rounding.round(exact).text()}\n  exactly {exact.in_lowest_terms().fraction()}"
 }
 
@@ -59,11 +158,18 @@ fn caution(teams: [Team]) -> Str {
 
 // It says what the chance rests on, since the viewers hear nothing else of the report.
 fn sentence_for_air(assessed: Assessment) -> Text {
+  claim is_fit_for_air(result, assessed)
+
   subject = assessed.subject
-  "{subject.feat.description()} for {subject.teams[subject.claimant].name} {assessed.wording.phrase}: "
+  claimed = subject.feat.description()
+  name = subject.teams[subject.claimant].name
+  sentence = "{claimed} for {name} {assessed.wording.phrase}: "
     + "if each team's results came in a random order, and assuming that teams are independent, "
     + "the chance that some team in this {subject.teams.size}-team league would do at least as well "
     + "is {rounding.round(assessed.league_chance).text()}."
+  prove " {assessed.wording.phrase}: " == verdict(assessed.wording) by { cases assessed.wording }
+  prove appears_at(sentence, " for ".bytes + name.bytes + verdict(assessed.wording), claimed.size)
+  sentence
 }
 
 pub fn refusal(reason: Refusal, team: Team, feat: Feat) -> Text {

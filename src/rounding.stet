@@ -64,8 +64,20 @@ fn divide(number: Nat, divisor: Nat) -> big.NatDivision {
   number.div_rem(divisor) else panic("the divisor is never 0")
 }
 
-// These finish the words "the chance is".
+// The words for a figure. They finish "the chance is".
+pub spec fn Rounded.in_words(self) -> [u8] {
+  match self {
+    :impossible => "zero".bytes
+    :one_in(odds) => "about 1 in ".bytes + decimal_with_commas(odds.value())
+    :percent(points) => "about ".bytes + signed_decimal(points.value()) + "%".bytes
+    :over_99_percent => "over 99%".bytes
+    :certain => "100%".bytes
+  }
+}
+
 pub fn Rounded.text(self) -> Text {
+  claim result == @in_words()
+
   match self {
     :impossible => "zero"
     :one_in(odds) => "about 1 in {odds.decimal().with_commas()}"
