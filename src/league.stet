@@ -46,6 +46,8 @@ pub fn InvalidLine.message(self) -> Text {
 
 // The lines that enter a team: all but blank ones and comments.
 pub spec fn entries(lines: [Str]) -> [Str] {
+  claim every line in result { is_utf8(line) and line.size <= Size.max_items() }
+
   last = lines.last() else return []
   line = unicode.trim(last)
   earlier = entries(lines[..lines.size - 1])
@@ -191,15 +193,15 @@ fn printable_name(typed: Str) -> Text {
   printf.replace_control_chars(unicode.trim(typed))
 }
 
+pub spec fn Team.is_called(self, name: Str) -> Bool {
+  unicode.name_key(@name) == unicode.name_key(printable_name(name))
+}
+
 // Returns the position of the team with this name, in any mix of capitals.
 pub fn find(teams: [Team], name: Str) -> Size? {
-  spec sought = unicode.name_key(printable_name(name))
-  claim if result is some(at) {
-    at < teams.size and unicode.name_key(teams[at].name) == sought
-  }
-
+  claim if result is some(at) { at < teams.size and teams[at].is_called(name) }
   claim if result is none {
-    every team in teams { unicode.name_key(team.name) != sought }
+    every team in teams { not team.is_called(name) }
   }
 
   key = unicode.name_key(printable_name(name))

@@ -3,7 +3,7 @@ import big { Nat }
 import cli
 import io
 import system
-import ./assessment
+import ./assessment { Assessment }
 import ./desk { Threshold, Thresholds }
 import ./feat { Feat, Games }
 import ./league { Team }
@@ -50,7 +50,21 @@ type Stop { trouble: Trouble, message: Text }
 
 fn bad_input(message: Str) -> Stop { Stop { trouble: :bad_input, message } }
 
+// Whether this is the claim that the command line makes, and it makes no other.
+spec fn Options.make_claim(self, feat: Feat) -> Bool {
+  match feat.kind {
+    :winning =>
+      @wins == feat.needed and feat.window == (@within else feat.needed) and @unbeaten is none
+    :unbeaten => @unbeaten == feat.needed and @wins is none and @within is none
+  }
+}
+
 fn Options.claimed_feat(self) -> Feat {
+  claim if succeeds { @make_claim(result) }
+  claim if fails {
+    every feat: Feat { not @make_claim(feat) }
+  }
+
   match (@wins, @within, @unbeaten) {
     (some(wins), none, none) => Feat.run(:winning, wins)
     (none, none, some(games)) => Feat.run(:unbeaten, games)
@@ -66,6 +80,11 @@ fn Options.claimed_feat(self) -> Feat {
 }
 
 fn Options.thresholds(self) -> Thresholds {
+  claim succeeds == @remarkable.chance.is_at_most(@unusual.chance)
+  claim if succeeds {
+    result.remarkable == @remarkable and result.unusual == @unusual
+  }
+
   if @unusual.chance.is_below(@remarkable.chance) {
     fail bad_input("--remarkable ({@remarkable}) can't be above --unusual ({@unusual})")
   }
@@ -73,7 +92,18 @@ fn Options.thresholds(self) -> Thresholds {
   Thresholds { remarkable: @remarkable, unusual: @unusual }
 }
 
+spec fn are_teams_in_file(teams: [Team], contents: [u8]) -> Bool {
+  opaque
+
+  contents.utf8() is some(text) and league.are_teams_in(teams, text)
+}
+
 fn read_league(file: cli.FileOrDash) -> List<Team> {
+  claim before io.reader_or_stdin(path) { path == file.path() }
+  claim if succeeds {
+    any io.Reader.read_all(_, _) returned contents { are_teams_in_file(result, contents) }
+  }
+
   bytes = io.reader_or_stdin(file.path()).read_all() catch e { fail bad_input("{e}") }
   text = bytes.utf8() else fail bad_input("the results aren't UTF-8 text")
   teams = league.parse(text) catch e { fail bad_input(e.message()) }
@@ -95,7 +125,33 @@ fn check_memory(claimed: Feat, teams: [Team], allowed: Gigabytes) {
   }
 }
 
+// Whether this assesses what the desk asked about: its claim, for its team, among all the teams in
+// the file, by its thresholds. An Assessment's own claims say that it's supported and exact.
+spec fn answers(assessed: Assessment, options: Options, contents: [u8]) -> Bool {
+  subject = assessed.subject
+  are_teams_in_file(subject.teams, contents)
+    and subject.teams[subject.claimant].is_called(options.team)
+    and options.make_claim(subject.feat)
+    and assessed.thresholds.remarkable == options.remarkable
+    and assessed.thresholds.unusual == options.unusual
+}
+
 fn run(options: Options) {
+  // Nothing is printed but a report on what was asked. So a claim that the results don't support
+  // gets no sentence for air.
+  claim before io.write_stdout(printed) {
+    any io.Reader.read_all(_, _) returned contents {
+      any assessment.assess(_, _) returned answer {
+        answers(answer, options, contents) and report.is_report_on(printed, answer)
+      }
+    }
+  }
+
+  claim before io.reader_or_stdin(path) { path == options.file.path() }
+  claim io.Reader.read_all.calls.size <= 1 and io.write_stdout.calls.size <= 1
+  claim succeeds == (io.write_stdout returned _)
+  claim (fails Stop { trouble: :refused, .. }) == (assessment.check failed _)
+
   claimed = options.claimed_feat()
   thresholds = options.thresholds()
   teams = read_league(options.file)
@@ -108,12 +164,28 @@ fn run(options: Options) {
   }
 
   check_memory(claimed, teams, options.memory)
-  io.write_stdout(report.text(assessment.assess(supported, thresholds))) catch e {
+  assessed = assessment.assess(supported, thresholds)
+  prove assessed.subject.teams == teams
+  prove assessed.subject.teams[assessed.subject.claimant].is_called(options.team)
+  prove options.make_claim(assessed.subject.feat)
+  prove assessed.thresholds.remarkable == options.remarkable
+  prove assessed.thresholds.unusual == options.unusual
+  text = report.text(assessed)
+  prove report.is_report_on(text, assessed)
+  io.write_stdout(text) catch e {
     fail Stop { trouble: :output_lost, message: "the report is incomplete: {e}" }
   }
 }
 
 fn main() -> u8 {
+  claim before run(given) {
+    any cli.read<Options>(_, _, _, _, _) returned options { given == options }
+  }
+
+  // But for the help, nothing reaches standard output in any other way.
+  claim never uses Stdout except [cli.read, cli.report, io.write_stdout]
+  claim never uses io.write_stdout except [run]
+
   options = cli.read<Options>("streak") catch e { return cli.report(e) }
   run(options) catch stop {
     return io.report(stop.trouble.exit_code, "streak: {system.unquoted_line(stop.message)}")

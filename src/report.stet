@@ -46,6 +46,8 @@ pub spec fn are_odds_of(words: [u8], chance: Chance) -> Bool {
 
 // Whether a report gives each chance under its own label, and ends with a sentence for air.
 pub spec fn is_report_on(report: [u8], assessed: Assessment) -> Bool {
+  opaque
+
   (any own: Text {
     any league_wide: Text {
       are_odds_of(own, assessed.team_chances[assessed.subject.claimant])
