@@ -25,6 +25,34 @@ expect_text ' 47,676,051,944,753,991,679,791,265,762,660,190,300,171 '
 "$PROGRAM" baseball T29 --wins 15 --within 20 > out
 expect_text ' 9,599,112,773,321,098,907,045,219,749,723,099,928,609,865 '
 
+# Windows of the lengths that a desk asks about. Each line is the wins, the window and the count.
+expect_counts() {
+  while read -r wins games count; do
+    "$PROGRAM" "$1" "$2" --wins "$wins" --within "$games" > out
+    expect_text " $count "
+  done
+}
+
+# These come from a count that plays a game at a time, and keeps how long ago the last misses were.
+league 1 162 110 0 > leaders
+expect_counts leaders T0 <<END
+9 10 9,594,130,030,745,754,296,665,096,714,926,882,030,268,188
+22 25 3,300,449,502,174,023,400,709,182,891,004,527,588,517,927
+28 30 142,715,101,665,704,098,879,178,494,607,348,124,073,908
+END
+
+# These come from sliding the window over each of the 472,733,756 ways to place 28 wins in 38 games.
+# Each stands for 210 ways to place the draws.
+echo 'Champions: WWWWWWWWWWWWWWWWWWWWWWWWWWWW DDDD LLLLLL' > football
+expect_counts football Champions <<END
+10 11 77,784,276,570
+13 15 69,032,512,290
+18 20 12,997,584,600
+22 25 5,507,441,940
+26 30 969,929,940
+28 30 773,430
+END
+
 # No window of up to 20 games takes more work than this one.
 "$PROGRAM" baseball T29 --wins 11 --within 20 > out
 expect_text 'For air: 11 wins in 20 games for T29 could well be chance'
