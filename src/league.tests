@@ -20,6 +20,16 @@ test "a mistake is reported with its line" {
   }
 }
 
+test "each mistake is explained" {
+  (mistake, explanation) = each(
+    (Mistake.no_colon, "expected a team, a colon and its results, as in Rovers: WWDL"),
+    (Mistake.no_name, "there is no team before the colon"),
+    (Mistake.no_results, "there are no results after the colon"),
+    (Mistake.repeated_team("Rovers"), "Rovers is listed twice"),
+  )
+  expect InvalidLine { line_number: 3, mistake }.message() == "line 3: {explanation}"
+}
+
 test "two teams on one line are not taken for one" {
   expect parse("Rovers: W\rCity: L") fails InvalidLine { mistake: :not_a_result('C'), .. }
 }

@@ -1,5 +1,7 @@
 // These tests run the real main on a simulated machine.
 import server/scenarios { CommandResult, run_command, write_file }
+import ./helpers { spell }
+import ./league { Outcome }
 
 // Small enough to count by hand.
 const results = "Rovers: WWWDL\nCity: LLDWW\nAthletic: LWLL\n"
@@ -125,5 +127,107 @@ test "a window that needs more memory than is allowed stops before the counting"
       "the results show 30 wins in 40 games, but the exact odds need about 1,887 {advice}",
     )
     expect run_command("- Sox --wins 18 --within 25 --memory 1", input: season).exit_code == 4
+  })
+}
+
+test "--memory allows as much as it says, and 4 GB by default" with scenarios {
+  teams = league.parse("Sox: {"W".repeat(100)}{"L".repeat(62)}")
+  expect check_memory(spell(30, 40), teams, 1887) succeeds
+  expect check_memory(spell(30, 40), teams, 1886) fails Stop { trouble: :needs_memory, .. }
+
+  with_tool(() => {
+    season = "Sox: {"W".repeat(100)}{"L".repeat(62)}"
+    expect run_command("- Sox --wins 23 --within 30", input: season) == stopped(
+      4,
+      "the results show 23 wins in 30 games, but the exact odds need about 5 GB of memory. Claim a shorter window, or allow that with --memory",
+    )
+  })
+}
+
+// ## A model of the whole command
+// It's written from the spec, and goes through every season of the team's length, as letters.
+type Season = List<Outcome> where 1 <= it.size <= 6
+type Rivals = List<Season> where it.size <= 2
+type Length = Int where 1 <= it <= 4
+type Slack = Int where 0 <= it <= 3
+type Points = Int where 0 <= it <= 100
+type Claimed = wins(Length, slack: Slack) | unbeaten(Length)
+
+fn shows(letters: Str, claimed: Claimed) -> Bool {
+  match claimed {
+    :unbeaten(games) => letters.split('l').any(run => run.size >= games)
+    :wins(wins, slack) => List
+      .filled_by(letters.size, start => letters[start..].first_bytes(wins + slack).count("w"))
+      .any(won => won >= wins)
+  }
+}
+
+// Returns how many of these letters' rearrangements show the claim, and how many there are.
+fn counted_by_hand(letters: Str, claimed: Claimed) -> (Int, Int) {
+  var seasons: List<Text> = [""]
+  for _ in 0..letters.size {
+    seasons = seasons.flat_map(
+      start => ["w", "d", "l"]
+        .filter(next => start.count(next) < letters.count(next))
+        .map(next => "{start}{next}")
+    )
+  }
+
+  (seasons.count(season => shows(season, claimed)), seasons.size)
+}
+
+fn exactly(cases: Int, total: Int) -> Text {
+  divisor = cases.gcd(total)
+  "  exactly {cases / divisor}/{total / divisor}"
+}
+
+test "the command agrees with going through every rearrangement" (
+  before: Rivals,
+  own: Season,
+  after: Rivals,
+  claimed: Claimed,
+  one: Points,
+  other: Points,
+) with scenarios {
+  seasons =
+    (before + [own] + after).map(season => season.map(outcome => outcome.name[..1]).join(""))
+  input = List.filled_by(seasons.size, at => "T{at}: {seasons[at]}\n").join("")
+  (remarkable, unusual) = (min(one, other), max(one, other))
+  (options, games) = match claimed {
+    :unbeaten(length) => ("--unbeaten {length}", Int(length))
+    :wins(wins, slack) => ("--wins {wins} --within {wins + slack}", wins + slack)
+  }
+
+  var total = 1, without = 1
+  for season in seasons {
+    (qualifying, all) = counted_by_hand(season, claimed)
+    total *= all
+    without *= all - qualifying
+  }
+
+  cases = total - without
+  phrase = if 100 * cases < remarkable * total {
+    "looks remarkable"
+  } else if 100 * cases < unusual * total {
+    "looks unusual"
+  } else {
+    "could well be chance"
+  }
+
+  with_tool(() => {
+    ran = run_command(
+      "- t{before.size} {options} --remarkable {remarkable}% --unusual {unusual}/100",
+      input: input,
+    )
+    if own.size < games or not shows(seasons[before.size], claimed) {
+      expect ran.exit_code == 1 and ran.stdout == ""
+      return
+    }
+
+    (own_cases, own_total) = counted_by_hand(seasons[before.size], claimed)
+    expect ran.stdout.lines().filter(line => line.starts_with("  exactly")).join("\n")
+      == "{exactly(own_cases, own_total)}\n{exactly(cases, total)}"
+    expect ran.stdout.contains(" for T{before.size} {phrase}: ")
+    expect ran.stdout.contains(" this {seasons.size}-team league ")
   })
 }
