@@ -80,7 +80,6 @@ fn percentage(number: Str) -> Chance? {
   (whole, after_point) = number.cut('.')
   decimals = after_point else ""
   proof digits_joined(whole, decimals)
-  proof big.exponents_add(10, decimals.size, 2)
   chance_of(try Nat.parse_decimal("{whole}{decimals}"), Nat.from_u64(10).pow(decimals.size + 2))
 }
 

@@ -75,10 +75,8 @@ pub proof fn never_spell_free(
   decreases max(hits + misses + 1, 0)
 
   if hits >= 0 and misses >= 0 and recent.sum() + run < needed {
-    prove groups >= 1 and recent[..begun].sum() <= recent.sum()
     never_spell_free(needed, recent, run + 1, hits - 1, misses, groups, begun)
     if begun < recent.size {
-      prove after_miss(recent, run)[..begun + 1] == [run] + recent[..begun]
       never_spell_free(needed, after_miss(recent, run), 0, hits, misses - 1, groups, begun + 1)
     } else {
       never_spell_free(needed, after_miss(recent, run), 0, hits, misses - 1, groups - 1, 0)

@@ -75,6 +75,7 @@ pub fn Layout.new(spell: Feat) -> Layout {
 
   var rooms: List<Int> = [spell.needed - 1]
   for count in 0..spell.window - spell.needed - 1 {
+    // There's a room for each way to fill `count` gaps: how many more hits those could hold.
     invariant are_rooms(spell, fillings(spell, count), rooms)
 
     proof fillings_fall_short(spell, count)
@@ -139,6 +140,7 @@ fn sources_of_cells(spell: Feat, rooms: [Int], bounds: [Int]) -> List<Int> {
   spec lines = line_gaps(spell)
   var sources = List<Int>()
   for last_gap in 0..spell.needed {
+    // The cells with a shorter last gap have their sources.
     invariant are_sources(spell, by_last_gap(spell, lines, last_gap), sources)
 
     for line, room in rooms {

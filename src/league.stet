@@ -157,6 +157,8 @@ fn parse_team(line: Str) -> Team {
   claim if succeeds { result.is_on(line) }
 
   (before, some(after)) = line.cut(':') else fail Mistake.no_colon
+
+  // Without this step, the proof takes a long search to see that both parts are still text.
   prove is_utf8(before) and is_utf8(after) and before.size + after.size < line.size
   name = printable_name(before)
   if name.is_empty() { fail Mistake.no_name }
@@ -171,9 +173,7 @@ fn parse_results(letters: [Char]) -> List<Outcome> {
   claim if succeeds { result == spelled(letters) }
 
   var results = List<Outcome>()
-  for at, letter in letters {
-    invariant results == spelled(letters[..at])
-
+  for letter in letters {
     match letter {
       'W' | 'w' => results.push(:win)
       'D' | 'd' => results.push(:draw)

@@ -169,7 +169,6 @@ fn sentence_for_air(assessed: Assessment) -> Text {
     + "if each team's results came in a random order, and assuming that teams are independent, "
     + "the chance that some team in this {subject.teams.size}-team league would do at least as well "
     + "is {rounding.round(assessed.league_chance).text()}."
-  prove " {assessed.wording.phrase}: " == verdict(assessed.wording) by { cases assessed.wording }
   prove appears_at(sentence, " for ".bytes + name.bytes + verdict(assessed.wording), claimed.size)
   sentence
 }

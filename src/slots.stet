@@ -50,13 +50,6 @@ proof fn multiple_is_unseen(number: Int, times: Int, modulus: Int) {
   require number >= 0, times >= 0, modulus > 0
   claim (number + times * modulus) % modulus == number % modulus
   claim (number + times * modulus) / modulus == number / modulus + times
-
-  big.division_is_unique(
-    number + times * modulus,
-    modulus,
-    number / modulus + times,
-    number % modulus,
-  )
 }
 
 // Adding to the slots above `last` changes none up to it.
@@ -65,7 +58,6 @@ proof fn above_is_unseen(bits: Int, last: Int, number: Int, added: Int, slot: In
   claim agree(bits, last, number, number + added * unit(bits, slot))
 
   units_multiply(bits, slot - last - 1, last + 1)
-  multiple_is_unseen(number, added * unit(bits, slot - last - 1), unit(bits, last + 1))
 }
 
 proof fn cut_is_unseen(bits: Int, last: Int, base: Int, moved: Int, by_slots: Int, kept: Int) {
@@ -97,16 +89,6 @@ pub proof fn agree_in_fewer(bits: Int, last: Int, lower: Int, one: Int, other: I
   above_is_unseen(bits, lower, other % above, other / above, last + 1)
 }
 
-pub proof fn sums_agree(bits: Int, last: Int, a: Int, b: Int, c: Int, d: Int, factor: Int) {
-  require agree(bits, last, a, b), agree(bits, last, c, d), factor >= 0
-  claim agree(bits, last, a + factor * c, b + factor * d)
-
-  above = unit(bits, last + 1)
-  common = a % above + factor * (c % above)
-  multiple_is_unseen(common, a / above + factor * (c / above), above)
-  multiple_is_unseen(common, b / above + factor * (d / above), above)
-}
-
 proof fn slot_is_in_lowest(bits: Int, slot: Int, number: Int) {
   require bits >= 0, slot >= 0, number >= 0
   claim in_slot(bits, slot, number) == in_slot(bits, slot, number % unit(bits, slot + 1))
@@ -114,7 +96,6 @@ proof fn slot_is_in_lowest(bits: Int, slot: Int, number: Int) {
   units_multiply(bits, slot, 1)
   low = number % unit(bits, slot + 1)
   high = number / unit(bits, slot + 1)
-  multiple_is_unseen(low, high * unit(bits, 1), unit(bits, slot))
   multiple_is_unseen(low / unit(bits, slot), high, unit(bits, 1))
 }
 
@@ -124,5 +105,4 @@ pub proof fn same_in_slot(bits: Int, last: Int, slot: Int, one: Int, other: Int)
 
   agree_in_fewer(bits, last, slot, one, other)
   slot_is_in_lowest(bits, slot, one)
-  slot_is_in_lowest(bits, slot, other)
 }

@@ -72,16 +72,6 @@ fn sum_lines(edit cells: [Nat], layout: Layout, bits: Size, hit_limit: Size, gap
   spec before = cells
   spec bounds = layout.line_bounds
   parallel.parts(edit cells, layout.line_bounds, (number, edit line) => {
-    invariant cells.size == before.size
-    invariant every at in 0..bounds[number] {
-      agree(
-        bits,
-        hit_limit,
-        cells[at].value(),
-        summed_to(spell, bits, cell_gaps(spell)[at], gap_count),
-      )
-    }
-
     invariant every at in bounds[number]..cells.size { cells[at] == before[at] }
 
     sum_line(edit line, bits, hit_limit)
@@ -89,31 +79,14 @@ fn sum_lines(edit cells: [Nat], layout: Layout, bits: Size, hit_limit: Size, gap
   })
 }
 
+// Turns a line into its running sums. A first gap of n adds n hits, so its counts move up n slots.
 fn sum_line(edit line: [Nat], bits: Size, hit_limit: Size) {
   claim line.size == (old line).size
   claim every gap in 0..line.size {
     agree(bits, hit_limit, line[gap].value(), moved_sum(bits, old line, gap))
   }
 
-  spec before = line
   for gap in 1..line.size {
-    invariant line.size == before.size
-    invariant every done in 0..min(gap, line.size) {
-      agree(bits, hit_limit, line[done].value(), moved_sum(bits, before, done))
-    }
-
-    invariant every later in gap..line.size { line[later] == before[later] }
-
-    spec own = line[gap].value()
-    proof slots.sums_agree(
-      bits,
-      hit_limit,
-      line[gap - 1].value(),
-      moved_sum(bits, before, gap - 1),
-      own,
-      own,
-      unit(bits, gap),
-    )
     line[gap] = slots.add_moved(line[gap - 1], line[gap], gap, bits, hit_limit)
   }
 }
@@ -128,7 +101,6 @@ fn from_sources(edit cells: [Nat], layout: Layout) -> List<Nat> {
   var next = List<Nat>()
   for at, source in layout.sources {
     invariant next.size == at and cells.size == before.size
-    invariant every done in 0..at { next[done] == before[layout.sources[done]] }
     invariant every other in 0..cells.size {
       layout.sources[..at].has(other) or cells[other] == before[other]
     }

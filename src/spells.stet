@@ -85,10 +85,6 @@ fn count_by_table(spell: Feat, shapes: [Shape]) -> Map<Shape, Nat> {
       if shape.misses < misses { counts.has(shape) } else { shape.hits <= table.hit_limit }
     }
 
-    invariant every shape, count in counts {
-      count.value() == without_spell(spell, shape.hits, shape.misses)
-    }
-
     table.add_gap(most_hits(shapes.filter(shape => shape.misses >= misses)))
     spec before = counts
     for at, shape in shapes {

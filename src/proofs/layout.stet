@@ -21,8 +21,6 @@ proof fn line_in_place(spell: Feat, lines: [List<Int>], line: Int) {
   spec to = cells_of(spell, lines[..line + 1]).size
   claim from <= to <= cells_of(spell, lines).size
     and cells_of(spell, lines)[from..to] == line_start(lines[line], room_in(spell, lines[line]) + 1)
-
-  cells_of_join(spell, lines[..line + 1], lines[line + 1..])
 }
 
 // The cells that are made by putting `last` after each of these lines that has room for it.
@@ -106,9 +104,6 @@ proof fn source_in_line(spell: Feat, bounds: [Int], line: Int, last: Int) {
   require 0 <= last <= room_in(spell, rest)
 
   claim is_source(spell, rest + [last], bounds[line] + room_in(spell, rest) - last)
-
-  first = room_in(spell, rest) - last
-  prove cell_gaps(spell)[bounds[line]..bounds[line + 1]][first] == [first] + rest
 }
 
 spec fn all_differ(cells: [List<Int>]) -> Bool {
@@ -140,9 +135,6 @@ proof fn source_tells_cell(spell: Feat, one: [Int], other: [Int]) {
   claim if after_miss(one, room_in(spell, one)) == after_miss(other, room_in(spell, other)) {
     one == other
   }
-
-  end = one.size - 1
-  prove one == one[..end] + [one[end]] and other == other[..end] + [other[end]]
 }
 
 proof fn sources_differ(spell: Feat, sources: [Int]) {
@@ -151,7 +143,6 @@ proof fn sources_differ(spell: Feat, sources: [Int]) {
 
   cells = cell_gaps(spell)
   fillings_differ(spell, slack(spell))
-  fillings_fall_short(spell, slack(spell))
   prove every later in 0..sources.size {
     every earlier in 0..later { sources[earlier] != sources[later] }
   } by {

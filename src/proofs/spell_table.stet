@@ -102,15 +102,6 @@ proof fn line_sums_agree(
 
   if last >= 0 {
     line_sums_agree(spell, bits, limit, gap_count, line, rest, last - 1)
-    slots.sums_agree(
-      bits,
-      limit,
-      moved_sum(bits, line, last - 1),
-      line_sum(spell, bits, rest, last - 1, gap_count),
-      line[last].value(),
-      cell_value(spell, bits, [last] + rest, gap_count),
-      unit(bits, last),
-    )
   }
 }
 
@@ -143,9 +134,6 @@ proof fn line_is_summed(
   }
 
   rest = line_gaps(spell)[number]
-  prove every gap in 0..line.size { cell_gaps(spell)[start + gap] == [gap] + rest } by {
-    prove cell_gaps(spell)[start..bounds[number + 1]][gap] == [gap] + rest
-  }
 
   prove every at in start..bounds[number + 1] {
     agree(
@@ -156,7 +144,6 @@ proof fn line_is_summed(
     )
   } by {
     line_sums_agree(spell, bits, limit, gap_count, line, rest, at - start)
-    prove cell_gaps(spell)[at] == [at - start] + rest
   }
 }
 
