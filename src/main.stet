@@ -150,6 +150,15 @@ fn run(options: Options) {
   claim before io.reader_or_stdin(path) { path == options.file.path() }
   claim io.Reader.read_all.calls.size <= 1 and io.write_stdout.calls.size <= 1
   claim succeeds == (io.write_stdout returned _)
+
+  // A claim is refused just when the check fails, and what's checked is what was asked.
+  claim before assessment.check(listed, at, checked) {
+    at < listed.size
+      and listed[at].is_called(options.team)
+      and options.make_claim(checked)
+      and any io.Reader.read_all(_, _) returned contents { are_teams_in_file(listed, contents) }
+  }
+
   claim (fails Stop { trouble: :refused, .. }) == (assessment.check failed _)
 
   claimed = options.claimed_feat()
