@@ -17,9 +17,13 @@
    independent. Wherever it's given, that assumption is named.
 5. The wording follows the desk's thresholds, by the league-wide chance and never the team's own.
 6. Rounding never makes a streak sound rarer than it is.
+7. Every team and every result that's entered is read, in order, or else the results are refused.
+8. A threshold is the chance that was typed, and a team's "best" is its true best.
 
 ## Other rules
 - A season is the games that were entered. Games still to be played aren't counted or guessed at.
+- A line ends at LF or CR LF, and a comment runs to the end of its line. So a team's name can't start
+  with `#`.
 - A draw ends a winning streak, and takes up a place in a window.
 - A claim of wins within more games than the team has played is refused. Another team that has played
   fewer games than the window counts if it has that many wins, since it needed fewer games.

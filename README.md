@@ -56,22 +56,54 @@ more than 4 GB, as 23 wins in 30 games can, the command says so at once, and `--
 | 4 | The window needs more memory than is allowed. |
 
 ## What's proved
-These hold for every answer that's worked out, from the results as they were read.
-- For a streak or an unbeaten run, each team's count is exactly that of going through every order of
-  its true wins, draws and losses, and counting once each order that has the run.
-- For any claim, each team's total of rearrangements is exact.
-- A claim is accepted just when the team's results have it and the team has played as many games as
-  it speaks of. No other claim can be assessed.
+These hold for every answer that's given, at any size. They don't say that the command finishes, or
+how soon.
+
+**Reading**
+- Every line that isn't blank or a comment becomes one team, in order, with all of its results in
+  order. No team is counted twice. The lines are refused only if one is malformed or repeats a team.
+- A threshold is exactly the percentage or fraction that was typed, and any from 0 to 100% is read,
+  up to 5,000 characters.
+- The claim, the team and the thresholds that are assessed are those in the options, and the league
+  is every team in the file.
+
+**Counting**
+- For a streak, an unbeaten run or wins within a window of any length, each team's count is exactly
+  that of going through every order of its true wins, draws and losses, and counting once each order
+  that has the feat. Its total of rearrangements is exact too. A window's counts are packed side by
+  side in big numbers, and no overflow between them reaches a count that's used.
+- A team's "best" is its longest run, or its most wins in any window.
+- A claim is refused just when the team's results don't have it, or the team has played fewer games
+  than it speaks of. A refused claim prints nothing on standard output.
 - The league-wide chance is exactly the chance of at least one team, given each team's counts and
   independence. It's never below any one team's chance.
+
+**Reporting**
 - The wording is the one that the thresholds give the league-wide chance.
 - A rounded figure is never rarer than the exact chance. It's within one percentage point, or for "1
   in N", the true N is less than a tenth larger. Only a certainty is rounded to 100%.
+- The report ends with a sentence for air that has that wording, names the assumption of
+  independence, and ends with such a figure for the league-wide chance.
+- The report gives the team's chance and the league's under their own labels, and the league's label
+  names the assumption. The row that's made for each team has its own totals, best, chance and counts.
+- Apart from the help, nothing but one such report is written to standard output.
 
 That a reduced fraction equals the counted one is checked on every call.
 
+### Where the proofs stop
+- They start from the options as Stet's library read them, and from the file's bytes. They take its
+  word for big numbers, for where a line ends, and for which names are the same but for capitals.
+- They rest on a few short definitions: `has_feat` in src/feat.stet, `orders` and `qualifying` in
+  src/rearrangements.stet, and `joint_cases` and `joint_failures` in src/chance.stet. Tests compare
+  the answers with writing out every rearrangement, in case one of those says the wrong thing.
+- They say what the report has in it, and not that it has nothing else.
+
 ## What's only tested
-- Counting the rearrangements that have a hot spell. It's compared with sliding a window over every
-  season of up to 12 games, and with a game-by-game count for seasons of 162.
-- Reading the results and the options, each team's "best", that fractions are in lowest terms, the
-  estimate of memory, and the report's text, including that it names the assumption of independence.
+- The report's other words and its layout: how the claim is described, the lines for the best and
+  the thresholds, the table's headings and that its rows are printed, and the caution.
+- That fractions are in lowest terms, and that "1 in N" has two digits.
+- The names and defaults of the options, the messages for refusals and mistakes, and the exit codes.
+- The estimate of memory, and the stop that it causes.
+
+The whole command is compared with a plain model on generated leagues. The built program's counts for
+windows of 10 to 30 games, in seasons of 38 and 162, are compared with counts made by other methods.
