@@ -34,6 +34,15 @@ test "two teams on one line are not taken for one" {
   expect parse("Rovers: W\rCity: L") fails InvalidLine { mistake: :not_a_result('C'), .. }
 }
 
+test "a team whose name starts with # is not passed over as a comment" {
+  expect parse("Rovers: WL\n#1 Duke: WW") fails InvalidLine { line_number: 2, .. }
+}
+
+test "a team is not lost in a comment or a name that ends at a bare CR" {
+  expect parse("Rovers: WL\n# West\rCity: WW") fails InvalidLine { line_number: 2, .. }
+  expect parse("Rovers: WL\nTown WW\rCity: WW") fails InvalidLine { line_number: 2, .. }
+}
+
 test "a name can't send commands to the terminal" {
   expect parse("A\u{1b}[2J: W")[0].name == "A\u{fffd}[2J"
 }
