@@ -44,14 +44,28 @@ pub fn InvalidLine.message(self) -> Text {
   "line {@line_number}: {explanation}"
 }
 
-// The lines that enter a team: all but blank ones and comments.
+// Whether an editor could show this as more than one line.
+spec fn has_line_break(line: Str) -> Bool {
+  any letter in line.chars.remaining() {
+    letter is '\u{b}' | '\u{c}' | '\r' | '\u{85}' | '\u{2028}' | '\u{2029}'
+  }
+}
+
+// Whether a line can't be meant as a team: it's blank, or it's a comment that hides no other line.
+// A # alone doesn't settle that, since "#1 Duke: WWL" is a team.
+spec fn enters_nothing(line: Str) -> Bool {
+  if line.size == 0 { return true }
+  line[0] == '#' and (not line.has(':') or line[1] is ' ' | '\t' | '#') and not has_line_break(line)
+}
+
+// The lines that have to be read as a team, or else refused.
 pub spec fn entries(lines: [Str]) -> [Str] {
   claim every line in result { is_utf8(line) and line.size <= Size.max_items() }
 
   last = lines.last() else return []
   line = unicode.trim(last)
   earlier = entries(lines[..lines.size - 1])
-  if line.size == 0 or line[0] == '#' { earlier } else { earlier + [line] }
+  if enters_nothing(line) { earlier } else { earlier + [line] }
 }
 
 // The result that each letter stands for, in order.
@@ -67,11 +81,14 @@ spec fn is_allowed(letter: Char) -> Bool {
   outcome_of(letter).size == 1 or letter == ',' or letter.is_space()
 }
 
-// Whether a line is a name, a colon and some results, with only commas and spaces among them.
+// Whether this is one line with a name, a colon and some results, with only commas and spaces among
+// them. A name can't start with #, since that could also be a team that was meant to be left out.
 pub spec fn is_well_formed(line: Str) -> Bool {
   (before, some(after)) = line.cut(':') else return false
   letters = after.chars.remaining()
   unicode.trim(before).size > 0
+    and line[0] != '#'
+    and not has_line_break(line)
     and spelled(letters).size > 0
     and every letter in letters { is_allowed(letter) }
 }

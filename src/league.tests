@@ -81,6 +81,25 @@ test "every team is read, whatever lies between them" (lines: List<Line>, is_win
   expect parse(typed.join(if is_windows { "\r\n" } else { "\n" })) == teams
 }
 
+table Ending          | text: Str {
+  lf                  | "\n"
+  cr_lf               | "\r\n"
+  cr                  | "\r"
+  vertical_tab        | "\u{b}"
+  form_feed           | "\u{c}"
+  next_line           | "\u{85}"
+  line_separator      | "\u{2028}"
+  paragraph_separator | "\u{2029}"
+}
+
+test "whatever a name starts with and however lines end, no team goes missing" {
+  above = each("Town: D", "# West", "#West", "# West: D", "West")
+  start = each("", "#", "#1 ", "1. ", "*", ";", "//", "-", "\"")
+  teams = parse("Rovers: W\n{above}{each(Ending.all).text}{start}City: LL") catch _ { return }
+  expect teams.last() == Team { name: "{start}City", results: [:loss, :loss] }
+  expect teams.size == if above == "Town: D" { 3 } else { 2 }
+}
+
 test "a league is balanced if its wins match its losses and its draws pair up" {
   expect is_balanced(parse("Rovers: WDL\nCity: LDW"))
   expect not is_balanced(parse("Rovers: WDW\nCity: LDW"))
