@@ -22,8 +22,10 @@
 
 ## Other rules
 - A season is the games that were entered. Games still to be played aren't counted or guessed at.
-- A line ends at LF or CR LF, and a comment runs to the end of its line. So a team's name can't start
-  with `#`.
+- A line ends at LF or CR LF. One with another kind of line break inside it, such as a bare CR, is a
+  mistake in the results.
+- A line that starts with `#` and has a colon is a comment only if a space, a tab or another `#` comes
+  next. So `#1 Duke: WWL` is a mistake in the results, since a name can't start with `#`.
 - A draw ends a winning streak, and takes up a place in a window.
 - A claim of wins within more games than the team has played is refused. Another team that has played
   fewer games than the window counts if it has that many wins, since it needed fewer games.

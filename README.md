@@ -37,8 +37,8 @@ The first of those prints:
     For air: 8 wins in a row for Harbour Town looks unusual: if each team's results came in a random order, and assuming that teams are independent, the chance that some team in this 6-team league would do at least as well is about 1 in 20.
 
 **The results** are a line for each team, such as `Rovers: WWDLW`, in the order they were played.
-Spaces, commas, small letters and blank lines are fine, and a line that starts with `#` is a comment.
-Give `-` as the file to read standard input.
+Spaces, commas, small letters and blank lines are fine, and a line that starts with `#` and a
+space is a comment. Give `-` as the file to read standard input.
 
 **The wording** is "looks remarkable" if the league-wide chance is below `--remarkable` (1%), "looks
 unusual" if it's below `--unusual` (10%), and otherwise "could well be chance".

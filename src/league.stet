@@ -28,12 +28,21 @@ pub fn is_balanced(teams: [Team]) -> Bool {
     and totals.sum(team => team.draws) % 2 == 0
 }
 
-pub type Mistake = no_colon | no_name | no_results | not_a_result(Char) | repeated_team(Text)
+pub type Mistake =
+  | stray_line_break
+  | team_or_comment
+  | no_colon
+  | no_name
+  | no_results
+  | not_a_result(Char)
+  | repeated_team(Text)
 
 pub data InvalidLine { line_number: Int, mistake: Mistake }
 
 pub fn InvalidLine.message(self) -> Text {
   explanation = match @mistake {
+    :stray_line_break => "this has a line break that isn't LF or CR LF"
+    :team_or_comment => "a team's name can't start with #. For a comment, put a space after the #"
     :no_colon => "expected a team, a colon and its results, as in Rovers: WWDL"
     :no_name => "there is no team before the colon"
     :no_results => "there are no results after the colon"
@@ -153,7 +162,7 @@ pub fn parse(text: Str) -> List<Team> {
     }
 
     line = unicode.trim(raw_line)
-    if line.is_empty() or line.starts_with("#") { continue }
+    if line.is_empty() or is_comment(line) { continue }
 
     proof entries_grow(lines, index + 1)
     prove entries(lines)[teams.size] == line
@@ -169,9 +178,23 @@ pub fn parse(text: Str) -> List<Team> {
   teams
 }
 
+fn is_comment(line: Str) -> Bool {
+  rest = line.strip_prefix("#") else return false
+  (rest.get(0) is some(' ' | '\t' | '#') or not line.has(':')) and is_one_line(line)
+}
+
+fn is_one_line(line: Str) -> Bool {
+  claim result == not has_line_break(line)
+
+  line.char_list().all(letter => letter is not '\u{b}'..='\r' | '\u{85}' | '\u{2028}' | '\u{2029}')
+}
+
 fn parse_team(line: Str) -> Team {
   claim succeeds == is_well_formed(line)
   claim if succeeds { result.is_on(line) }
+
+  if not is_one_line(line) { fail Mistake.stray_line_break }
+  if line.starts_with("#") { fail Mistake.team_or_comment }
 
   (before, some(after)) = line.cut(':') else fail Mistake.no_colon
 

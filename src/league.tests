@@ -22,6 +22,11 @@ test "a mistake is reported with its line" {
 
 test "each mistake is explained" {
   (mistake, explanation) = each(
+    (Mistake.stray_line_break, "this has a line break that isn't LF or CR LF"),
+    (
+      Mistake.team_or_comment,
+      "a team's name can't start with #. For a comment, put a space after the #",
+    ),
     (Mistake.no_colon, "expected a team, a colon and its results, as in Rovers: WWDL"),
     (Mistake.no_name, "there is no team before the colon"),
     (Mistake.no_results, "there are no results after the colon"),
@@ -31,11 +36,19 @@ test "each mistake is explained" {
 }
 
 test "two teams on one line are not taken for one" {
-  expect parse("Rovers: W\rCity: L") fails InvalidLine { mistake: :not_a_result('C'), .. }
+  expect parse("Rovers: W\rCity: L") fails InvalidLine { mistake: :stray_line_break, .. }
 }
 
 test "a team whose name starts with # is not passed over as a comment" {
-  expect parse("Rovers: WL\n#1 Duke: WW") fails InvalidLine { line_number: 2, .. }
+  expect parse("Rovers: WL\n#1 Duke: WW") fails InvalidLine {
+    line_number: 2,
+    mistake: :team_or_comment,
+  }
+}
+
+test "a line that is plainly a comment is passed over" {
+  comment = each("#", "#West", "#----", "# City: WW", "#\tCity: WW", "## Source: the league")
+  expect parse("{comment}\nRovers: W") == parse("Rovers: W")
 }
 
 test "a team is not lost in a comment or a name that ends at a bare CR" {
