@@ -66,6 +66,19 @@ test "a team is found by its whole name, in any case" {
   expect find(teams, "Rove") is none
 }
 
+test "two files that each start with a byte order mark can be joined" {
+  teams = parse("\u{feff}Rovers: W\r\n\u{feff}City: L\r\n")
+  expect find(teams, "City") == 1
+}
+
+test "a name that was pasted with a no-break space is the one that is typed" {
+  expect find(parse("Mill\u{a0}Lane: W"), "Mill Lane") == 0
+  expect parse("Mill Lane: W\nMill\u{a0}Lane: W") fails InvalidLine {
+    line_number: 2,
+    mistake: :repeated_team(_),
+  }
+}
+
 test "results are read in order, and add up to the totals" (first: Outcome, rest: List<Outcome>) {
   results = [first] + rest
   letters = results.map(outcome => outcome.name[..1]).join("")
