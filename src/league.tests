@@ -79,6 +79,36 @@ test "a name that was pasted with a no-break space is the one that is typed" {
   }
 }
 
+test "files that are joined are read as they would be apart" {
+  mark = each("", "\u{feff}")
+  first_line = each("", "# West", "# Town: D", "Town: D")
+  (east, west) = ("{mark}Rovers: W\r\n", "{mark}{first_line}\r\nCity: L\r\n")
+  expect parse(east + west) == parse(east) + parse(west)
+}
+
+// Every character that prints as a space or as nothing.
+fn unseen_letters() -> List<Char> {
+  var letters = List<Char>()
+  for code in 0..=0x10ffff {
+    letter = Char.of(u32(code)) else continue
+    is_unseen = letter.is_space() or unicode.is_default_ignorable(letter)
+    if is_unseen and not letter.is_unsafe_to_print() { letters.push(letter) }
+  }
+
+  letters
+}
+
+test "names that read the same are one team" {
+  for unseen in unseen_letters() {
+    inside = if unseen.is_space() { "Mill{unseen}Lane" } else { "Mi{unseen}ll Lane" }
+    for name in [inside, "Mill {unseen} Lane", "{unseen} Mill Lane {unseen}"] {
+      expect find(parse("MillLane: D\n{name}: W"), "Mill Lane") == 1
+      expect find(parse("MillLane: D\nMill Lane: W"), name) == 1
+      expect parse("{name}: W\nMill Lane: W") fails InvalidLine { mistake: :repeated_team(_), .. }
+    }
+  }
+}
+
 test "results are read in order, and add up to the totals" (first: Outcome, rest: List<Outcome>) {
   results = [first] + rest
   letters = results.map(outcome => outcome.name[..1]).join("")
