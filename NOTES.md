@@ -35,7 +35,10 @@
   above `--unusual`.
 - A chance of 1 in 10 or less is said as "1 in N", with N rounded down to two digits. A larger one is
   a percentage, rounded up.
-- A team is named in full, in any mix of capitals, and its name can't have a colon. A team that's
-  listed twice, or with no results, is a mistake in the results.
+- A team is named in full, and its name can't have a colon. Capitals, the kind and number of spaces
+  between words, and unseen characters make no difference. But accents do, and Turkish İ and ı aren't
+  paired with i and I.
+- A team that's listed twice, or with no results, is a mistake in the results.
+- Any line may start with a byte order mark, so that files can be joined.
 - If the league's wins don't equal its losses, or its draws don't pair up, the report cautions that
   something may be missing. It still answers, since teams may have played outside their league.

@@ -3,6 +3,9 @@
 import printf
 import unicode
 
+// A file may start with one, so any line may if several files were joined.
+const byte_order_mark = "\u{feff}"
+
 pub type Outcome = win | draw | loss
 
 pub data Team { name: Text, results: List<Outcome> }
@@ -72,7 +75,7 @@ pub spec fn entries(lines: [Str]) -> [Str] {
   claim every line in result { is_utf8(line) and line.size <= Size.max_items() }
 
   last = lines.last() else return []
-  line = unicode.trim(last)
+  line = unicode.trim(last.trim_prefix(byte_order_mark))
   earlier = entries(lines[..lines.size - 1])
   if enters_nothing(line) { earlier } else { earlier + [line] }
 }
@@ -112,16 +115,16 @@ pub spec fn Team.is_on(self, line: Str) -> Bool {
 
 // Whether these are just the teams that the text enters, in its order.
 pub spec fn are_teams_in(teams: [Team], text: Str) -> Bool {
-  lines = entries(text.trim_prefix("\u{feff}").lines())
+  lines = entries(text.lines())
   teams.size == lines.size and every at, line in lines { teams[at].is_on(line) }
 }
 
 // What tells one line's team from another's.
-pub spec fn key_on(line: Str) -> Text { unicode.name_key(printable_name(line.cut(':').0)) }
+pub spec fn key_on(line: Str) -> Text { key_of(printable_name(line.cut(':').0)) }
 
 // Whether some line that enters a team is malformed, or names the same team as an earlier one.
 pub spec fn has_mistake(text: Str) -> Bool {
-  lines = entries(text.trim_prefix("\u{feff}").lines())
+  lines = entries(text.lines())
   any at, line in lines {
     not is_well_formed(line) or any earlier in lines[..at] { key_on(earlier) == key_on(line) }
   }
@@ -142,9 +145,7 @@ pub fn parse(text: Str) -> List<Team> {
   // No team is counted twice.
   claim if succeeds {
     every at, team in result {
-      every earlier in result[..at] {
-        unicode.name_key(earlier.name) != unicode.name_key(team.name)
-      }
+      every earlier in result[..at] { key_of(earlier.name) != key_of(team.name) }
     }
   }
 
@@ -152,23 +153,23 @@ pub fn parse(text: Str) -> List<Team> {
   claim if fails { has_mistake(text) }
 
   var teams = List<Team>(), names = Set<Text>()
-  lines = text.trim_prefix("\u{feff}").lines()
+  lines = text.lines()
   for index, raw_line in lines {
     invariant teams.size == entries(lines[..index]).size
     invariant every at, line in entries(lines[..index]) { teams[at].is_on(line) }
-    invariant every team in teams { names.has(unicode.name_key(team.name)) }
+    invariant every team in teams { names.has(key_of(team.name)) }
     invariant every key in names {
-      any team in teams { unicode.name_key(team.name) == key }
+      any team in teams { key_of(team.name) == key }
     }
 
-    line = unicode.trim(raw_line)
+    line = unicode.trim(raw_line.trim_prefix(byte_order_mark))
     if line.is_empty() or is_comment(line) { continue }
 
     proof entries_grow(lines, index + 1)
     prove entries(lines)[teams.size] == line
     line_number = index + 1
     team = parse_team(line) catch mistake { fail InvalidLine { line_number, mistake } }
-    if not names.add(unicode.name_key(team.name)) {
+    if not names.add(key_of(team.name)) {
       fail InvalidLine { line_number, mistake: :repeated_team(team.name) }
     }
 
@@ -233,17 +234,25 @@ fn printable_name(typed: Str) -> Text {
   printf.replace_control_chars(unicode.trim(typed))
 }
 
-pub spec fn Team.is_called(self, name: Str) -> Bool {
-  unicode.name_key(@name) == unicode.name_key(printable_name(name))
+// Names that read the same have the same key, whatever their capitals, spacing and unseen
+// characters.
+fn key_of(name: Str) -> Text {
+  seen =
+    Text.from_chars(name.char_list().filter(letter => not unicode.is_default_ignorable(letter)))
+  unicode.name_key(unicode.words(seen).join(" "))
 }
 
-// Returns the position of the team with this name, in any mix of capitals.
+pub spec fn Team.is_called(self, name: Str) -> Bool {
+  key_of(@name) == key_of(printable_name(name))
+}
+
+// Returns the position of the team whose name reads the same as this one.
 pub fn find(teams: [Team], name: Str) -> Size? {
   claim if result is some(at) { at < teams.size and teams[at].is_called(name) }
   claim if result is none {
     every team in teams { not team.is_called(name) }
   }
 
-  key = unicode.name_key(printable_name(name))
-  teams.find_where(team => unicode.name_key(team.name) == key)
+  key = key_of(printable_name(name))
+  teams.find_where(team => key_of(team.name) == key)
 }
