@@ -144,6 +144,11 @@ test "--memory allows as much as it says, and 4 GB by default" with scenarios {
   })
 }
 
+test "a window that was measured at 4.7 GB is stopped when 4 are allowed" {
+  teams = league.parse("Sox: {"W".repeat(100)}{"L".repeat(62)}")
+  expect check_memory(spell(73, 77), teams, 4) fails Stop { trouble: :needs_memory, .. }
+}
+
 // ## A model of the whole command
 // It's written from the spec, and goes through every season of the team's length, as letters.
 type Season = List<Outcome> where 1 <= it.size <= 6
