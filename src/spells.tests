@@ -82,3 +82,25 @@ test "the estimate of memory knows how many cells the table has" {
   cells = Table(spell(needed, window), 48, 7).layout.sources.size
   expect bytes_needed(spell(needed, window), [shape]) == Nat.from_u64(u64(cells * cell_bytes))
 }
+
+// Each peak is the built program's resident memory, measured by hand for a league of that one team.
+// The seasons were picked from about 70 for the best and the worst fit. Measure them again if the
+// way that counts are stored changes.
+test "the estimate of memory is above what was measured, and less than twice that" {
+  (hits, games, needed, window, peak_megabytes) = each(
+    (20, 33, 13, 23, 128),
+    (28, 38, 24, 32, 2437),
+    (20, 48, 13, 23, 212),
+    (49, 82, 28, 33, 205),
+    (7, 162, 6, 69, 2929),
+    (50, 162, 28, 33, 367),
+    (75, 162, 28, 33, 538),
+    (100, 162, 28, 33, 722),
+    (100, 162, 40, 45, 3963),
+    (124, 162, 28, 33, 641),
+    (130, 250, 26, 31, 765),
+  )
+  bytes = bytes_needed(spell(needed, window), [Shape { hits, misses: games - hits }])
+  megabytes = bytes.shr(20).to_u64() else panic("these estimates are a few GB at most")
+  expect peak_megabytes < megabytes < 2 * peak_megabytes
+}
