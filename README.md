@@ -44,8 +44,10 @@ space is a comment. Give `-` as the file to read standard input.
 unusual" if it's below `--unusual` (10%), and otherwise "could well be chance".
 
 **The time** is under a second for a streak or an unbeaten run in a league of 30 teams and 162 games,
-and a second or two for a window of up to 20 games. Longer windows soon cost more. If one would need
-more than 4 GB, as 23 wins in 30 games can, the command says so at once, and `--memory GB` allows more.
+and a second or two for a window of up to 20 games. Longer windows soon cost more, and the largest
+that are allowed take about a minute on four cores. If one could need more than 4 GB, as 23 wins in 30
+games can, the command says so at once, and `--memory GB` allows more. That estimate errs on the high
+side.
 
 | Exit code | Meaning |
 |-|-|

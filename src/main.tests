@@ -124,7 +124,7 @@ test "a window that needs more memory than is allowed stops before the counting"
   with_tool(() => {
     expect run_command("- Sox --wins 30 --within 40", input: season) == stopped(
       4,
-      "the results show 30 wins in 40 games, but the exact odds need about 1,887 {advice}",
+      "the results show 30 wins in 40 games, but the exact odds need about 2,493 {advice}",
     )
     expect run_command("- Sox --wins 18 --within 25 --memory 1", input: season).exit_code == 4
   })
@@ -132,14 +132,14 @@ test "a window that needs more memory than is allowed stops before the counting"
 
 test "--memory allows as much as it says, and 4 GB by default" with scenarios {
   teams = league.parse("Sox: {"W".repeat(100)}{"L".repeat(62)}")
-  expect check_memory(spell(30, 40), teams, 1887) succeeds
-  expect check_memory(spell(30, 40), teams, 1886) fails Stop { trouble: :needs_memory, .. }
+  expect check_memory(spell(30, 40), teams, 2493) succeeds
+  expect check_memory(spell(30, 40), teams, 2492) fails Stop { trouble: :needs_memory, .. }
 
   with_tool(() => {
     season = "Sox: {"W".repeat(100)}{"L".repeat(62)}"
     expect run_command("- Sox --wins 23 --within 30", input: season) == stopped(
       4,
-      "the results show 23 wins in 30 games, but the exact odds need about 5 GB of memory. Claim a shorter window, or allow that with --memory",
+      "the results show 23 wins in 30 games, but the exact odds need about 7 GB of memory. Claim a shorter window, or allow that with --memory",
     )
   })
 }

@@ -51,7 +51,7 @@ pub fn chances(feat: Feat, teams: [Totals]) -> List<Chance> {
   List.filled_by(teams.size, at => chance_of_spell(feat, teams[at], counted[at]))
 }
 
-// Returns roughly how much memory `chances` would take. Only a hot spell can need much.
+// Estimates the most memory that `chances` could take. Only a hot spell can need much.
 pub fn bytes_needed(feat: Feat, teams: [Totals]) -> Nat {
   if feat.is_run() { return Nat.zero() }
   spells.bytes_needed(feat, teams.map(totals => shape_of(feat.kind, totals)))

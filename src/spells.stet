@@ -27,17 +27,17 @@ pub fn count_spell_free(spell: Feat, shapes: [Shape]) -> List<Nat> {
   })
 }
 
-// Returns roughly how much memory `count_spell_free` would take, without taking it.
+// Estimates the most memory that `count_spell_free` could take, without taking it.
 pub fn bytes_needed(spell: Feat, shapes: [Shape]) -> Nat {
   require not spell.is_run()
 
   open = open_shapes(spell, shapes)
   if open.is_empty() { return Nat.zero() }
 
-  // As measured, a cell takes half as much again as its counts, and 120 bytes besides.
+  // As measured, a cell takes 1 to 1.9 times the size of its counts, and 120 bytes besides.
   count_bytes = (most_hits(open) + 1) * slot_bits(open) / 8
   cells = runs.count_patterns(spell.needed - 1, span(spell) - 1)
-  cells.mul(Nat.from_u64(u64(count_bytes * 3 / 2 + 120)))
+  cells.mul(Nat.from_u64(u64(count_bytes * 2 + 120)))
 }
 
 fn span(spell: Feat) -> Int { spell.window - spell.needed + 1 }

@@ -78,7 +78,7 @@ test "a window far longer than the season needs no table" {
 test "the estimate of memory knows how many cells the table has" {
   (needed, window) = each((2, 3), (3, 9), (7, 10))
   shape = Shape { hits: 7, misses: 41 }
-  cell_bytes = 192  // Its counts take 8 slots of 48 bits.
+  cell_bytes = 216  // Its counts take 8 slots of 48 bits.
   cells = Table(spell(needed, window), 48, 7).layout.sources.size
   expect bytes_needed(spell(needed, window), [shape]) == Nat.from_u64(u64(cells * cell_bytes))
 }
