@@ -98,10 +98,21 @@ spec fn are_teams_in_file(teams: [Team], contents: [u8]) -> Bool {
   contents.utf8() is some(text) and league.are_teams_in(teams, text)
 }
 
+spec fn is_unusable(contents: [u8]) -> Bool {
+  text = contents.utf8() else return true
+  league.has_mistake(text) or league.entries(text.lines()).size == 0
+}
+
 fn read_league(file: cli.FileOrDash) -> List<Team> {
   claim before io.reader_or_stdin(path) { path == file.path() }
   claim if succeeds {
     any io.Reader.read_all(_, _) returned contents { are_teams_in_file(result, contents) }
+  }
+
+  claim if fails {
+    (io.reader_or_stdin failed _)
+      or (io.Reader.read_all failed _)
+      or any io.Reader.read_all(_, _) returned contents { is_unusable(contents) }
   }
 
   bytes = io.reader_or_stdin(file.path()).read_all() catch e { fail bad_input("{e}") }
@@ -161,6 +172,28 @@ fn run(options: Options) {
 
   claim (fails Stop { trouble: :refused, .. }) == (assessment.check failed _)
 
+  // The desk goes without its report only for one of these reasons.
+  claim if fails {
+    (Options.claimed_feat failed _)
+      or (Options.thresholds failed _)
+      or (read_league failed _)
+      or (league.find returned none)
+      or (assessment.check failed _)
+      or (check_memory failed _)
+      or (io.write_stdout failed _)
+  }
+
+  claim before league.find(listed, name) {
+    name == options.team and any read_league(_) returned teams { listed == teams }
+  }
+
+  // Memory is checked before the counting, for the whole league and against the desk's own limit.
+  claim before assessment.assess(subject, _) {
+    any check_memory(checked, listed, allowed) returned _ {
+      checked == subject.feat and listed == subject.teams and allowed == options.memory
+    }
+  }
+
   claimed = options.claimed_feat()
   thresholds = options.thresholds()
   teams = read_league(options.file)
@@ -190,6 +223,10 @@ fn main() -> u8 {
   claim before run(given) {
     any cli.read<Options>(_, _, _, _, _) returned options { given == options }
   }
+
+  // There's one report at most, and a script can tell from the exit code whether it got one.
+  claim run.calls.size <= 1
+  claim if run called { (result == 0) == (run returned _) }
 
   // But for the help, nothing reaches standard output in any other way.
   claim never uses Stdout except [cli.read, cli.report, io.write_stdout]
