@@ -53,7 +53,8 @@ pub spec fn is_report_on(report: [u8], assessed: Assessment) -> Bool {
       are_odds_of(own, assessed.team_chances[assessed.subject.claimant])
         and are_odds_of(league_wide, assessed.league_chance)
         and report.contains(
-          " alone: ".bytes
+          assessed.subject.teams[assessed.subject.claimant].name.bytes
+            + " alone: ".bytes
             + own.bytes
             + "\nLeague-wide, assuming that teams are independent: ".bytes
             + league_wide.bytes
