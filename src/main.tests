@@ -137,6 +137,7 @@ test "--memory allows as much as it says, and 4 GB by default" with scenarios {
 
   with_tool(() => {
     season = "Sox: {"W".repeat(100)}{"L".repeat(62)}"
+    expect run_command("--help").stdout.contains("more memory than this (4 by default)")
     expect run_command("- Sox --wins 23 --within 30", input: season) == stopped(
       4,
       "the results show 23 wins in 30 games, but the exact odds need about 7 GB of memory. Claim a shorter window, or allow that with --memory",
@@ -181,6 +182,27 @@ fn counted_by_hand(letters: Str, claimed: Claimed) -> (Int, Int) {
   (seasons.count(season => shows(season, claimed)), seasons.size)
 }
 
+// Returns the longest run, or the most wins in the claim's window.
+fn best_by_hand(letters: Str, claimed: Claimed) -> Int {
+  tallies = match claimed {
+    :unbeaten(_) => letters.split('l').map(run => Int(run.size))
+    :wins(_, 0) => letters.replace("d", "l").split('l').map(run => Int(run.size))
+    :wins(wins, slack) =>
+      List.filled_by(letters.size, at => Int(letters[at..].first_bytes(wins + slack).count("w")))
+  }
+
+  tallies.max() else panic("a season has a game")
+}
+
+fn described(claimed: Claimed, number: Int) -> Text {
+  plural = if number == 1 { "" } else { "s" }
+  match claimed {
+    :unbeaten(_) => "{number} game{plural} unbeaten"
+    :wins(_, 0) => "{number} win{plural} in a row"
+    :wins(wins, slack) => "{number} win{plural} in {wins + slack} games"
+  }
+}
+
 fn exactly(cases: Int, total: Int) -> Text {
   divisor = cases.gcd(total)
   "  exactly {cases / divisor}/{total / divisor}"
@@ -198,9 +220,9 @@ test "the command agrees with going through every rearrangement" (
     (before + [own] + after).map(season => season.map(outcome => outcome.name[..1]).join(""))
   input = List.filled_by(seasons.size, at => "T{at}: {seasons[at]}\n").join("")
   (remarkable, unusual) = (min(one, other), max(one, other))
-  (options, games) = match claimed {
-    :unbeaten(length) => ("--unbeaten {length}", Int(length))
-    :wins(wins, slack) => ("--wins {wins} --within {wins + slack}", wins + slack)
+  (options, number, games) = match claimed {
+    :unbeaten(length) => ("--unbeaten {length}", Int(length), Int(length))
+    :wins(wins, slack) => ("--wins {wins} --within {wins + slack}", Int(wins), wins + slack)
   }
 
   var total = 1, without = 1
@@ -232,7 +254,25 @@ test "the command agrees with going through every rearrangement" (
     (own_cases, own_total) = counted_by_hand(seasons[before.size], claimed)
     expect ran.stdout.lines().filter(line => line.starts_with("  exactly")).join("\n")
       == "{exactly(own_cases, own_total)}\n{exactly(cases, total)}"
-    expect ran.stdout.contains(" for T{before.size} {phrase}: ")
+
+    subject = "{described(claimed, number)} for T{before.size}"
+    best = described(claimed, best_by_hand(seasons[before.size], claimed))
+    expect ran.stdout.starts_with("Claim: {subject}\nSupported: their best is {best}\n")
+    expect ran.stdout.contains("remarkable below {remarkable}%, unusual below {unusual}/100\n")
+    expect ran.stdout.contains("For air: {subject} {phrase}: ")
     expect ran.stdout.contains(" this {seasons.size}-team league ")
+
+    is_balanced = input.count("w") == input.count("l") and input.count("d") % 2 == 0
+    expect ran.stdout.contains("Caution") == not is_balanced
+
+    rows = ran.stdout.lines()[4..].map(line => line.words().list().join(" "))
+    for at, season in seasons {
+      totals = ["w", "d", "l"].map(letter => "{season.count(letter)}").join(" ")
+      (qualifying, all) = counted_by_hand(season, claimed)
+      expect rows[at].starts_with("T{at} {totals} {best_by_hand(season, claimed)} ")
+      expect rows[at].ends_with(" {qualifying} {all}")
+    }
+
+    expect rows[seasons.size] == ""
   })
 }
