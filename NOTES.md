@@ -7,7 +7,11 @@
   same kind. If a team won nine in a row and the claim is eight, runs of eight or more are counted.
 - **How short is a "short window"?** No length is refused as such. But exact counting grows steeply
   with the window, so the command stops at once if it would need more memory than `--memory` allows,
-  which is 4 GB unless the desk says more.
+  which is 4 GB unless the desk says more. There's no limit on time, and a window that just fits,
+  such as 45 wins in 50 games, can take the desk's whole minute.
+- **May a team be commented out?** `# Rovers: WWL` leaves Rovers out of the league, and so does
+  `# 1 Duke: WWL`. Only the table, the league's size and perhaps the caution show it. The alternative
+  is to refuse any comment that reads as a team.
 
 ## Rules that must always hold
 1. A rearrangement counts once, however many qualifying streaks it has, and none is missed.
@@ -31,6 +35,7 @@
   fewer games than the window counts if it has that many wins, since it needed fewer games.
 - A chance that's exactly on a threshold gets the milder wording. The exact chance is compared, and
   not the rounded one.
+- If an option is given twice, the last one counts.
 - A threshold is written as 0.5% or 1/200. A bare number is refused, as is a `--remarkable` that's
   above `--unusual`.
 - A chance of 1 in 10 or less is said as "1 in N", with N rounded down to two digits. A larger one is

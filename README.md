@@ -63,7 +63,11 @@ how soon.
 
 **Reading**
 - Every line that isn't blank or a comment becomes one team, in order, with all of its results in
-  order. No team is counted twice. The lines are refused only if one is malformed or repeats a team.
+  order. A line such as `#1 Duke: WWL`, or one that hides another behind a bare CR, is never passed
+  over as a comment.
+- No name is counted twice. Which names are the same is only tested.
+- The results are refused only if they can't be read, aren't UTF-8, have no teams, or have a line
+  that's malformed or repeats a team.
 - A threshold is exactly the percentage or fraction that was typed, and any from 0 to 100% is read,
   up to 5,000 characters.
 - The claim, the team and the thresholds that are assessed are those in the options, and the league
@@ -88,13 +92,17 @@ how soon.
   independence, and ends with such a figure for the league-wide chance.
 - The report gives the team's chance and the league's under their own labels, and the league's label
   names the assumption. The row that's made for each team has its own totals, best, chance and counts.
-- Apart from the help, nothing but one such report is written to standard output.
+- Apart from the help, nothing but one such report is written to standard output. Once the options
+  have been read, the exit code is 0 just when the report was written.
+- The command stops without a report only for a mistake in the options or the results, an unknown
+  team, a refused claim, a failed write or the check on memory. That check comes before the counting,
+  and is given the whole league and the desk's limit.
 
 That a reduced fraction equals the counted one is checked on every call.
 
 ### Where the proofs stop
 - They start from the options as Stet's library read them, and from the file's bytes. They take its
-  word for big numbers, for where a line ends, and for which names are the same but for capitals.
+  word for big numbers and for where a line ends.
 - They rest on a few short definitions: `has_feat` in src/feat.stet, `orders` and `qualifying` in
   src/rearrangements.stet, and `joint_cases` and `joint_failures` in src/chance.stet. Tests compare
   the answers with writing out every rearrangement, in case one of those says the wrong thing.
@@ -104,8 +112,11 @@ That a reduced fraction equals the counted one is checked on every call.
 - The report's other words and its layout: how the claim is described, the lines for the best and
   the thresholds, the table's headings and that its rows are printed, and the caution.
 - That fractions are in lowest terms, and that "1 in N" has two digits.
-- The names and defaults of the options, the messages for refusals and mistakes, and the exit codes.
-- The estimate of memory, and the stop that it causes.
+- That names are the same just when they differ only in capitals, spacing or unseen characters.
+- The names and defaults of the options, the messages for refusals and mistakes, and which exit code
+  each failure gets.
+- The estimate of memory, and how it's compared with the limit. It's tested against peaks that were
+  measured by hand, and nothing enforces it while the counting runs.
 
 The whole command is compared with a plain model on generated leagues. The built program's counts for
 windows of 10 to 30 games, in seasons of 38 and 162, are compared with counts made by other methods.
