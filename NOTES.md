@@ -1,17 +1,9 @@
 # Notes
 
 ## Open questions about the spec
-- **What are the desk's thresholds?** The spec doesn't give them. They are options, and until the
-  desk says otherwise a league-wide chance below 1% is "remarkable" and one below 10% is "unusual".
-- **What is "at least as striking"?** Here it is the claim as it was made, or better, and of the
-  same kind. If a team won nine in a row and the claim is eight, runs of eight or more are counted.
-- **How short is a "short window"?** No length is refused as such. But exact counting grows steeply
-  with the window, so the command stops at once if it would need more memory than `--memory` allows,
-  which is 4 GB unless the desk says more. There's no limit on time, and a window that just fits,
-  such as 45 wins in 50 games, can take the desk's whole minute.
-- **May a team be commented out?** `# Rovers: WWL` leaves Rovers out of the league, and so does
-  `# 1 Duke: WWL`. Only the table, the league's size and perhaps the caution show it. The alternative
-  is to refuse any comment that reads as a team.
+- **Is a row of nothing but commas a blank line?** A spreadsheet writes an empty row as `,,,,`. Here
+  it's a match with no date, so the file is refused with that line's number. The alternative is to
+  pass over it.
 
 ## Rules that must always hold
 1. A rearrangement counts once, however many qualifying streaks it has, and none is missed.
@@ -23,13 +15,21 @@
 6. Rounding never makes a streak sound rarer than it is.
 7. Every team and every result that's entered is read, in order, or else the results are refused.
 8. A threshold is the chance that was typed, and a team's "best" is its true best.
+9. Every match is counted once or reported as unplayed or later, or else the file is refused.
+10. The odds and wording from matches are exactly those for the same games typed as letters.
+11. The games that "When" spans support the claim, and it says "still going" just when `--current`
+    would accept it.
 
 ## Other rules
-- A season is the games that were entered. Games still to be played aren't counted or guessed at.
-- A line ends at LF or CR LF. One with another kind of line break inside it, such as a bare CR, is a
-  mistake in the results.
-- A line that starts with `#` and has a colon is a comment only if a space, a tab or another `#` comes
-  next. So `#1 Duke: WWL` is a mistake in the results, since a name can't start with `#`.
+- Unless the desk gives other thresholds, a league-wide chance below 1% is "remarkable" and one below
+  10% is "unusual".
+- "At least as striking" is the claim as it was made, or better, and of the same kind. If a team won
+  nine in a row and the claim is eight, runs of eight or more are counted.
+- No window is refused for its length, and there's no limit on time. The command stops at once if it
+  would need more memory than `--memory` allows, which is 4 GB unless the desk says more.
+- A season is the games that were entered and are counted. Games still to be played aren't guessed at.
+- `--wins 3 --within 3` is a run and not a hot spell, so "When" spans the whole run.
+- A claim that the season doesn't have at all is refused for that reason, with or without `--current`.
 - A draw ends a winning streak, and takes up a place in a window.
 - A claim of wins within more games than the team has played is refused. Another team that has played
   fewer games than the window counts if it has that many wins, since it needed fewer games.
@@ -40,10 +40,33 @@
   above `--unusual`.
 - A chance of 1 in 10 or less is said as "1 in N", with N rounded down to two digits. A larger one is
   a percentage, rounded up.
-- A team is named in full, and its name can't have a colon. Capitals, the kind and number of spaces
-  between words, and unseen characters make no difference. But accents do, and Turkish İ and ı aren't
-  paired with i and I.
+- A team is named in full. Capitals, the kind and number of spaces between words, and unseen
+  characters make no difference. But accents do, and Turkish İ and ı aren't paired with i and I.
+
+### Letters
+- A line ends at LF or CR LF. One with another kind of line break inside it, such as a bare CR, is a
+  mistake in the results.
+- A line that starts with `#` and has a colon is a comment only if a space, a tab or another `#` comes
+  next. So `#1 Duke: WWL` is a mistake in the results, since a name can't start with `#`.
+- A team may be commented out: `# Rovers: WWL` and `# 1 Duke: WWL` leave it out of the league.
+- A name can't have a colon.
 - A team that's listed twice, or with no results, is a mistake in the results.
 - Any line may start with a byte order mark, so that files can be joined.
 - If the league's wins don't equal its losses, or its draws don't pair up, the report cautions that
   something may be missing. It still answers, since teams may have played outside their league.
+
+### Matches
+- The first mistake in the file is the one that's told. A row that takes several lines is told by its
+  first, and blank lines count toward the number.
+- A row ends at LF or CR LF, and a bare CR outside quotes is a mistake. Only the file's start may have
+  a byte order mark.
+- Spaces are ignored both inside and outside a value's quotes. A line with one empty value is blank.
+- A name may have a colon or start with `#`. One with only unseen characters is empty.
+- A score is plain digits, of any length. `07` is 7, and `+7` and `7.0` are mistakes.
+- A row repeats another if it has the same date, teams and scores, however they're written, and just
+  the same text in each other column. Unplayed rows may repeat.
+- A match with no scores is unplayed, and not later, whatever its date. Today's date plays no part.
+- Every row counts toward a team's order, its spelling and the caution, even one that isn't counted.
+  So the caution can name a team that isn't in the table.
+- With `--venue`, "last games" and "games ago" are of that venue's games alone.
+- A file with no matches, or a team that no row names, is a mistake and not a refusal.
