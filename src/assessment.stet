@@ -1,7 +1,7 @@
 // Checks a commentator's claim against the results, and works out how remarkable it is.
 import ./chance { Chance, joint_cases, joint_failures }
 import ./desk { Thresholds, Wording }
-import ./feat { Feat, has_feat, is_best }
+import ./feat { Feat, has_feat, is_best, is_current }
 import ./league { Team }
 import ./rearrangements { is_count }
 
@@ -14,12 +14,19 @@ pub type Supported {
   claim @claimant < @teams.size and has_feat(@feat, @teams[@claimant].results)
   claim @claimant < @teams.size and @teams[@claimant].results.size >= @feat.window
 
-pub type Refusal = too_few_games(played: Size) | falls_short(best: Size)
+pub type Refusal = too_few_games(played: Size) | falls_short(best: Size) | ended(games_ago: Size)
 
-pub fn check(teams: [Team], claimant: Size, feat: Feat) -> Supported {
+pub fn check(
+  teams: [Team],
+  claimant: Size,
+  feat: Feat,
+  must_be_current: Bool = false,
+) -> Supported {
   require claimant < teams.size
   claim succeeds
-    == (teams[claimant].results.size >= feat.window and has_feat(feat, teams[claimant].results))
+    == (teams[claimant].results.size >= feat.window
+      and has_feat(feat, teams[claimant].results)
+      and (not must_be_current or is_current(feat, teams[claimant].results)))
   claim if succeeds {
     result.teams == teams and result.claimant == claimant and result.feat == feat
   }
@@ -38,6 +45,11 @@ pub fn check(teams: [Team], claimant: Size, feat: Feat) -> Supported {
 
   best = feat.best_in(results)
   if best < feat.needed { fail Refusal.falls_short(best) }
+
+  if must_be_current {
+    games_ago = results.size - feat.latest_in(results).end
+    if games_ago > 0 { fail Refusal.ended(games_ago) }
+  }
 
   Supported { teams, claimant, feat }
 }

@@ -52,6 +52,12 @@ pub spec fn has_feat(feat: Feat, results: [Outcome]) -> Bool {
   any end in 0..=results.size { window_hits(feat, results, end) >= feat.needed }
 }
 
+// Whether the season's last games, as many as the feat speaks of, have it.
+pub spec fn is_current(feat: Feat, results: [Outcome]) -> Bool {
+  results.size >= feat.window
+    and hit_count(feat.kind, results[results.size - feat.window..]) >= feat.needed
+}
+
 // How many hits in a row the results end with.
 pub spec fn final_run(kind: Kind, results: [Outcome]) -> Int {
   claim 0 <= result <= results.size
@@ -137,4 +143,22 @@ fn Feat.fullest_window(self, results: [Outcome]) -> Size {
   }
 
   most
+}
+
+// Some games in a row: those from position `start` up to, but not including, `end`.
+pub data Stretch { start: Size, end: Size } where start < end
+
+// Returns the whole of the latest run that's long enough, or the latest full window that has enough
+// wins.
+pub fn Feat.latest_in(self, results: [Outcome]) -> Stretch {
+  for last in reverse @window - 1..results.size {
+    end = last + 1
+    var start = end - @window
+    if results[start..end].count(outcome => is_hit(@kind, outcome)) < @needed { continue }
+
+    while @is_run() and start > 0 and is_hit(@kind, results[start - 1]) { start -= 1 }
+    return Stretch { start, end }
+  }
+
+  panic("the season has the feat")
 }

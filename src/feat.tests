@@ -37,3 +37,15 @@ test "the best run is the longest, whatever length was claimed" (
   expect Feat.run(:unbeaten, claimed).best_in(results)
     == letters.split('l').map(run => run.size).max()
 }
+
+test "the latest run that's long enough is given whole" {
+  expect Feat.run(:winning, 2).latest_in(season("WWWWLWWWLW")) == Stretch { start: 5, end: 8 }
+  expect Feat.run(:winning, 4).latest_in(season("WWWWLWWWLW")) == Stretch { start: 0, end: 4 }
+  expect Feat.run(:unbeaten, 1).latest_in(season("WLDWD")) == Stretch { start: 2, end: 5 }
+}
+
+test "the latest hot spell is one full window, even if it starts or ends with a miss" {
+  expect spell(3, 4).latest_in(season("WWWWWLL")) == Stretch { start: 2, end: 6 }
+  expect spell(2, 4).latest_in(season("LLLWW")) == Stretch { start: 1, end: 5 }
+  expect spell(2, 4).latest_in(season("WWLLL")) == Stretch { start: 0, end: 4 }
+}

@@ -18,6 +18,7 @@ data Options {
   wins: Games?,      // claim N wins in a row
   within: Games?,    // with --wins, claim them within this many games instead
   unbeaten: Games?,  // claim N games in a row without a loss
+  current: Bool,     // refuse the claim unless the team's latest games support it
   // say "remarkable" below this league-wide chance
   remarkable: Threshold = Threshold.whole_percent(1),
   // say "unusual" below this league-wide chance
@@ -163,10 +164,11 @@ fn run(options: Options) {
   claim succeeds == (io.write_stdout returned _)
 
   // A claim is refused just when the check fails, and what's checked is what was asked.
-  claim before assessment.check(listed, at, checked) {
+  claim before assessment.check(listed, at, checked, must_be_current) {
     at < listed.size
       and listed[at].is_called(options.team)
       and options.make_claim(checked)
+      and must_be_current == options.current
       and any io.Reader.read_all(_, _) returned contents { are_teams_in_file(listed, contents) }
   }
 
@@ -201,7 +203,7 @@ fn run(options: Options) {
     "no team is called {options.team}. The teams are {teams.map(team => team.name).join(", ")}"
   )
 
-  supported = assessment.check(teams, claimant, claimed) catch reason {
+  supported = assessment.check(teams, claimant, claimed, options.current) catch reason {
     fail Stop { trouble: :refused, message: report.refusal(reason, teams[claimant], claimed) }
   }
 

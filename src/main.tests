@@ -87,6 +87,31 @@ test "a refused claim gets a reason, and nothing for air" with scenarios {
   })
 }
 
+test "--current refuses a claim that has ended" with scenarios {
+  (claimed, words, ago) = each(
+    ("--wins 3", "3 wins in a row", "2 games"),
+    ("--unbeaten 2", "2 games unbeaten", "1 game"),
+    ("--wins 3 --within 4", "3 wins in 4 games", "1 game"),
+  )
+  refusal = "refused: the results don't show {words} for Rovers: it isn't current"
+  with_tool(() => {
+    expect run_command("league Rovers {claimed} --current")
+      == stopped(1, "{refusal}, since it ended {ago} ago")
+    expect run_command(
+      "- Rovers --wins 3 --current",
+      input: "Rovers: WWWLW\nCity: LLLWL\n",
+    ).exit_code == 1
+  })
+}
+
+test "--current changes nothing in a report" with scenarios {
+  claimed = each("City --wins 2", "City --unbeaten 2", "Rovers --wins 2 --within 4")
+  with_tool(() => {
+    ran = run_command("league {claimed} --current")
+    expect ran.exit_code == 0 and ran == run_command("league {claimed}")
+  })
+}
+
 test "a mistake on the command line" with scenarios {
   one_claim = "make one claim: --wins N, --wins N --within GAMES, or --unbeaten N"
   (arguments, message) = each(

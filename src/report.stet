@@ -174,10 +174,13 @@ fn sentence_for_air(assessed: Assessment) -> Text {
   sentence
 }
 
+fn ended(games_ago: Int) -> Text { "ended {games_ago.with_noun("game", "games")} ago" }
+
 pub fn refusal(reason: Refusal, team: Team, feat: Feat) -> Text {
   explanation = match reason {
     :too_few_games(played) => "they have played only {played.with_noun("game", "games")}"
     :falls_short(best) => "their best is {feat.description_with(best)}"
+    :ended(games_ago) => "it isn't current, since it {ended(games_ago)}"
   }
 
   "refused: the results don't show {feat.description()} for {team.name}: {explanation}"
