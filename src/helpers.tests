@@ -13,3 +13,5 @@ pub fn spell(wins: Games, games: Games) -> Feat {
 pub fn out_of(favorable: Int, possible: Int) -> Chance {
   Chance(Nat.from_u64(u64(favorable)), Nat.from_u64(u64(possible)))
 }
+
+pub const headings = "date,home_team,away_team,home_score,away_score\n"

@@ -227,7 +227,7 @@ fn parse_results(letters: [Char]) -> List<Outcome> {
   results
 }
 
-fn printable_name(typed: Str) -> Text {
+pub fn printable_name(typed: Str) -> Text {
   claim result == unicode.trim(typed)
     or unicode.trim(typed).chars.remaining().any(letter => letter.is_unsafe_to_print())
 
@@ -236,7 +236,7 @@ fn printable_name(typed: Str) -> Text {
 
 // Names that read the same have the same key, whatever their capitals, spacing and unseen
 // characters.
-fn key_of(name: Str) -> Text {
+pub fn key_of(name: Str) -> Text {
   seen =
     Text.from_chars(name.char_list().filter(letter => not unicode.is_default_ignorable(letter)))
   unicode.name_key(unicode.words(seen).join(" "))

@@ -1,0 +1,184 @@
+// Reads a list of matches from CSV: a row of headings, and then a row for each match.
+import big { Nat }
+import csv
+import time { Date }
+import unicode
+import ./league
+
+// A team's name as one row spells it. Two names are the same team if they have the same key.
+pub type Name { pub readonly spelling: Text, pub readonly key: Text }
+  claim @key == league.key_of(@spelling)
+
+pub fn Name.new(typed: Str) -> Name {
+  spelling = league.printable_name(typed)
+  Name { spelling, key: league.key_of(spelling) }
+}
+
+pub data Score { home: Nat, away: Nat }
+
+// A match that's unplayed has no score.
+pub data Match { date: Date, home: Name, away: Name, score: Score? } where home.key != away.key
+
+pub type Mistake =
+  | broken_quoting(csv.ParseError)
+  | missing_column(Text)
+  | repeated_column(Text)
+  | wrong_length(values: Size, columns: Size)
+  | bad_date(Text)
+  | no_name
+  | bad_score(Text)
+  | lone_score
+  | plays_itself(Text)
+  | repeats(line_number: Size)
+
+pub data InvalidRow { line_number: Size, mistake: Mistake }
+
+pub fn InvalidRow.message(self) -> Text {
+  explanation = match @mistake {
+    :broken_quoting(e) => if e.line == @line_number { "{e.kind.message()}" } else { "{e}" }
+    :missing_column(name) => "no column is called {name}"
+    :repeated_column(name) => "more than one column is called {name}"
+    :wrong_length(values, columns) =>
+      "this has {values.with_noun("value", "values")}, but there are {columns} columns"
+    :bad_date(value) => "'{value}' is not a real date, written as YYYY-MM-DD"
+    :no_name => "a team has no name"
+    :bad_score(value) => "'{value}' is not a score: use a whole number from 0"
+    :lone_score => "there is only one score. For an unplayed match, leave both empty"
+    :plays_itself(name) => "{name} can't play itself"
+    :repeats(earlier) =>
+      "this repeats line {earlier}. If they're two games, add a column that tells them apart"
+  }
+
+  "line {@line_number}: {explanation}"
+}
+
+// Reads every match, in the file's order, or fails at the first mistake.
+pub fn parse(text: Str) -> List<Match> {
+  (rows, broken) = read_rows(with_strict_quotes(text))
+  matches = matches_in(rows.filter(row => not is_blank(row.cells)))
+  if broken is some(invalid) { fail invalid }
+  matches
+}
+
+// Drops the spaces around a quoted value, which CSV itself doesn't allow.
+fn with_strict_quotes(text: Str) -> Text {
+  csv.repair(text, ',', csv.Leniency { trim_around_quotes: true })
+}
+
+data Row { line_number: Size, cells: List<Text> }
+
+// Returns the rows as far as any broken quoting, since one of them may have an earlier mistake.
+fn read_rows(text: Str) -> (List<Row>, InvalidRow?) {
+  var reader = csv.reader(text, ','), rows = List<Row>()
+  loop {
+    has_row = reader.next() catch e {
+      return (rows, InvalidRow { line_number: reader.line, mistake: :broken_quoting(e) })
+    }
+
+    if not has_row { return (rows, none) }
+    rows.push(Row { line_number: reader.line, cells: reader.row })
+  }
+}
+
+fn is_blank(cells: [Text]) -> Bool { cells.size == 1 and unicode.trim(cells[0]).is_empty() }
+
+fn matches_in(rows: [Row]) -> List<Match> {
+  headings = rows.first() else return []
+  columns = find_columns(headings.cells) catch mistake {
+    fail InvalidRow { line_number: headings.line_number, mistake }
+  }
+
+  var matches = List<Match>(), played = Map<Identity, Size>()
+  for row in rows[1..] {
+    line_number = row.line_number
+    fixture = columns.parse_match(row.cells) catch mistake {
+      fail InvalidRow { line_number, mistake }
+    }
+
+    if fixture.score is not none {
+      if played.put(columns.identity(fixture, row.cells), line_number) is some(earlier) {
+        fail InvalidRow { line_number, mistake: :repeats(earlier) }
+      }
+    }
+
+    matches.push(fixture)
+  }
+
+  matches
+}
+
+// How many columns there are, and where the needed ones lie.
+data Columns {
+  count: Size,
+  date: Size,
+  home_team: Size,
+  away_team: Size,
+  home_score: Size,
+  away_score: Size,
+}
+
+fn find_columns(headings: [Text]) -> Columns {
+  Columns {
+    count: headings.size,
+    date: find_column(headings, "date"),
+    home_team: find_column(headings, "home_team"),
+    away_team: find_column(headings, "away_team"),
+    home_score: find_column(headings, "home_score"),
+    away_score: find_column(headings, "away_score"),
+  }
+}
+
+fn find_column(headings: [Text], name: Str) -> Size {
+  at = headings.find_where(heading => names_column(heading, name))
+    else fail Mistake.missing_column(name)
+  if headings[at + 1..].any(heading => names_column(heading, name)) {
+    fail Mistake.repeated_column(name)
+  }
+
+  at
+}
+
+fn names_column(heading: Str, name: Str) -> Bool { unicode.trim(heading).lower_ascii() == name }
+
+fn Columns.parse_match(self, cells: [Text]) -> Match {
+  if cells.size != @count { fail Mistake.wrong_length(cells.size, @count) }
+
+  typed_date = unicode.trim(cells[@date])
+  date = Date.parse(typed_date) else fail Mistake.bad_date(typed_date)
+  (home, away) = (Name(cells[@home_team]), Name(cells[@away_team]))
+  if home.key.is_empty() or away.key.is_empty() { fail Mistake.no_name }
+  if home.key == away.key { fail Mistake.plays_itself(home.spelling) }
+
+  score = parse_score(unicode.trim(cells[@home_score]), unicode.trim(cells[@away_score]))
+  Match { date, home, away, score }
+}
+
+fn parse_score(home: Str, away: Str) -> Score? {
+  if home.is_empty() and away.is_empty() { return none }
+  if home.is_empty() or away.is_empty() { fail Mistake.lone_score }
+  Score { home: parse_points(home), away: parse_points(away) }
+}
+
+fn parse_points(value: Str) -> Nat {
+  Nat.parse_decimal(value, max_digits: value.size) else fail Mistake.bad_score(value)
+}
+
+// What tells one row from another. A row that's entered again as ROVERS, or with 01 for 1, would
+// still count a game twice, so the needed columns are compared by what they mean.
+data Identity { date: Date, home: Text, away: Text, score: Score?, other_values: List<Text> }
+
+fn Columns.identity(self, fixture: Match, cells: [Text]) -> Identity {
+  needed = [@date, @home_team, @away_team, @home_score, @away_score]
+  var other_values = List<Text>()
+  for at, cell in cells {
+    if not needed.has(at) { other_values.push(unicode.trim(cell)) }
+  }
+
+  Identity {
+    date: fixture.date,
+    home: fixture.home.key,
+    away: fixture.away.key,
+    score: fixture.score,
+    other_values,
+  }
+}
