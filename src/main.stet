@@ -7,8 +7,10 @@ import ./assessment { Assessment }
 import ./desk { Threshold, Thresholds }
 import ./feat { Feat, Games }
 import ./league { Team }
+import ./matches { Name }
 import ./rearrangements
 import ./report
+import ./schedule { Schedule }
 
 // Gives the exact chance of a streak or a hot spell, in a team's season and anywhere in its league.
 // FILE has a line such as "Rovers: WWDLW" for each team. Use - for standard input.
@@ -19,6 +21,8 @@ data Options {
   within: Games?,    // with --wins, claim them within this many games instead
   unbeaten: Games?,  // claim N games in a row without a loss
   current: Bool,     // refuse the claim unless the team's latest games support it
+  // read FILE as CSV, with the columns date, home_team, away_team, home_score and away_score
+  matches: Bool,
   // say "remarkable" below this league-wide chance
   remarkable: Threshold = Threshold.whole_percent(1),
   // say "unusual" below this league-wide chance
@@ -104,23 +108,47 @@ spec fn is_unusable(contents: [u8]) -> Bool {
   league.has_mistake(text) or league.entries(text.lines()).size == 0
 }
 
-fn read_league(file: cli.FileOrDash) -> List<Team> {
-  claim before io.reader_or_stdin(path) { path == file.path() }
-  claim if succeeds {
-    any io.Reader.read_all(_, _) returned contents { are_teams_in_file(result, contents) }
+// A league's teams, and the matches that they came from unless they were entered as letters.
+data Results { teams: List<Team>, schedule: Schedule? }
+
+fn read_league(options: Options) -> Results {
+  claim before io.reader_or_stdin(path) { path == options.file.path() }
+  claim if succeeds and not options.matches {
+    any io.Reader.read_all(_, _) returned contents { are_teams_in_file(result.teams, contents) }
   }
 
-  claim if fails {
+  claim if fails and not options.matches {
     (io.reader_or_stdin failed _)
       or (io.Reader.read_all failed _)
       or any io.Reader.read_all(_, _) returned contents { is_unusable(contents) }
   }
 
-  bytes = io.reader_or_stdin(file.path()).read_all() catch e { fail bad_input("{e}") }
+  bytes = io.reader_or_stdin(options.file.path()).read_all() catch e { fail bad_input("{e}") }
   text = bytes.utf8() else fail bad_input("the results aren't UTF-8 text")
+  if options.matches {
+    listed = matches.parse(text) catch e { fail bad_input(e.message()) }
+    if listed.is_empty() { fail bad_input("the results have no teams") }
+
+    schedule = Schedule { matches: listed, until: none, venue: none }
+    return Results { teams: schedule.teams(), schedule }
+  }
+
   teams = league.parse(text) catch e { fail bad_input(e.message()) }
   if teams.is_empty() { fail bad_input("the results have no teams") }
-  teams
+  Results { teams, schedule: none }
+}
+
+// Says why a team isn't in the league: the file doesn't name it, or none of its games is counted.
+fn missing_team(results: Results, asked: Str, claimed: Feat) -> Stop {
+  schedule = results.schedule else return unknown_team(asked, results.teams.map(team => team.name))
+  (names, key) = (schedule.names(), Name(asked).key)
+  name = names.first_where(each => each.key == key)
+    else return unknown_team(asked, names.map(each => each.spelling))
+  Stop { trouble: :refused, message: report.refusal_without_games(name.spelling, claimed) }
+}
+
+fn unknown_team(asked: Str, names: [Text]) -> Stop {
+  bad_input("no team is called {asked}. The teams are {names.join(", ")}")
 }
 
 // A long window can need more memory than any machine has. With a minute to check, the desk is
@@ -186,7 +214,7 @@ fn run(options: Options) {
   }
 
   claim before league.find(listed, name) {
-    name == options.team and any read_league(_) returned teams { listed == teams }
+    name == options.team and any read_league(_) returned results { listed == results.teams }
   }
 
   // Memory is checked before the counting, for the whole league and against the desk's own limit.
@@ -198,10 +226,9 @@ fn run(options: Options) {
 
   claimed = options.claimed_feat()
   thresholds = options.thresholds()
-  teams = read_league(options.file)
-  claimant = league.find(teams, options.team) else fail bad_input(
-    "no team is called {options.team}. The teams are {teams.map(team => team.name).join(", ")}"
-  )
+  results = read_league(options)
+  teams = results.teams
+  claimant = league.find(teams, options.team) else fail missing_team(results, options.team, claimed)
 
   supported = assessment.check(teams, claimant, claimed, options.current) catch reason {
     fail Stop { trouble: :refused, message: report.refusal(reason, teams[claimant], claimed) }
@@ -214,7 +241,7 @@ fn run(options: Options) {
   prove options.make_claim(assessed.subject.feat)
   prove assessed.thresholds.remarkable == options.remarkable
   prove assessed.thresholds.unusual == options.unusual
-  text = report.text(assessed)
+  text = report.text(assessed, results.schedule)
   prove report.is_report_on(text, assessed)
   io.write_stdout(text) catch e {
     fail Stop { trouble: :output_lost, message: "the report is incomplete: {e}" }

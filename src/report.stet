@@ -7,6 +7,7 @@ import ./desk { Wording }
 import ./feat { Feat, is_best }
 import ./league { Team }
 import ./rounding { Rounded }
+import ./schedule { Schedule }
 
 // Whether a sentence may go on air. It opens with the number that was claimed, has the wording that
 // the thresholds call for, names the assumption, and ends with a figure that's true to the
@@ -68,21 +69,28 @@ pub spec fn is_report_on(report: [u8], assessed: Assessment) -> Bool {
     }
 }
 
-pub fn text(assessed: Assessment) -> Text {
+// The schedule is the one that the teams came from, or none if they were entered as letters.
+pub fn text(assessed: Assessment, source: Schedule?) -> Text {
   claim is_report_on(result, assessed)
 
   subject = assessed.subject
   team = subject.teams[subject.claimant]
   thresholds = assessed.thresholds
+  (details, caution) = match source {
+    some(schedule) =>
+      (when_line(schedule, team, subject.feat) + matches_line(schedule), spelling_caution(schedule))
+    none => ("", totals_caution(subject.teams))
+  }
+
   """
     Claim: {subject.feat.description()} for {team.name}
     Supported: their best is {best_of(team, subject.feat)}
-
+    {details}
     {team_table(assessed)}
     {team.name} alone: {odds(assessed.team_chances[subject.claimant])}
     League-wide, assuming that teams are independent: {odds(assessed.league_chance)}
     Thresholds for the league-wide chance: remarkable below {thresholds.remarkable}, unusual below {thresholds.unusual}
-    {caution(subject.teams)}
+    {caution}
     For air: {sentence_for_air(assessed)}
 
     """
@@ -94,6 +102,19 @@ fn best_of(team: Team, feat: Feat) -> Text {
   }
 
   feat.description_with(feat.best_in(team.results))
+}
+
+fn when_line(schedule: Schedule, team: Team, feat: Feat) -> Text {
+  games = schedule.games_of(league.key_of(team.name))
+  stretch = feat.latest_in(team.results)
+  since = if stretch.end == games.size { "still going" } else { ended(games.size - stretch.end) }
+  "When: {games[stretch.start].date} to {games[stretch.end - 1].date}, {since}\n"
+}
+
+fn matches_line(schedule: Schedule) -> Text {
+  "Matches: {schedule.count(:counted).with_commas()} counted, "
+    + "{schedule.count(:unplayed).with_commas()} unplayed, "
+    + "{schedule.count(:later).with_commas()} later\n"
 }
 
 fn team_table(assessed: Assessment) -> Text {
@@ -154,9 +175,16 @@ fn odds(exact: Chance) -> Text {
 }
 
 // This isn't a refusal, since teams may also have played outside their league.
-fn caution(teams: [Team]) -> Str {
+fn totals_caution(teams: [Team]) -> Text {
   if league.is_balanced(teams) { return "" }
   "Caution: the teams' wins, draws and losses don't match up. If a team or a game is missing, the league-wide chance may be too low.\n"
+}
+
+// A misspelled name would split a team's season in two.
+fn spelling_caution(schedule: Schedule) -> Text {
+  names = schedule.rare_names().map(name => name.spelling)
+  if names.is_empty() { return "" }
+  "Caution: few matches for {names.join(", ")}. Check the spelling.\n"
 }
 
 // It says what the chance rests on, since the viewers hear nothing else of the report.
@@ -184,4 +212,8 @@ pub fn refusal(reason: Refusal, team: Team, feat: Feat) -> Text {
   }
 
   "refused: the results don't show {feat.description()} for {team.name}: {explanation}"
+}
+
+pub fn refusal_without_games(name: Str, feat: Feat) -> Text {
+  "refused: the results don't show {feat.description()} for {name}: they have no counted game"
 }
