@@ -3,6 +3,7 @@ import big { Nat }
 import cli
 import io
 import system
+import time { Date }
 import ./assessment { Assessment }
 import ./desk { Threshold, Thresholds }
 import ./feat { Feat, Games }
@@ -10,7 +11,7 @@ import ./league { Team }
 import ./matches { Name }
 import ./rearrangements
 import ./report
-import ./schedule { Schedule }
+import ./schedule { Schedule, Venue }
 
 // Gives the exact chance of a streak or a hot spell, in a team's season and anywhere in its league.
 // FILE has a line such as "Rovers: WWDLW" for each team. Use - for standard input.
@@ -23,6 +24,8 @@ data Options {
   current: Bool,     // refuse the claim unless the team's latest games support it
   // read FILE as CSV, with the columns date, home_team, away_team, home_score and away_score
   matches: Bool,
+  until: Date?,   // with --matches, count only those on or before this day, as YYYY-MM-DD
+  venue: Venue?,  // with --matches, count only every team's home games, or its away games
   // say "remarkable" below this league-wide chance
   remarkable: Threshold = Threshold.whole_percent(1),
   // say "unusual" below this league-wide chance
@@ -30,6 +33,8 @@ data Options {
   // stop at once if a long window would need more memory than this
   memory: Gigabytes = 4,
 }
+  where matches or until is none, "--until needs --matches",
+    matches or venue is none, "--venue needs --matches"
 
 type Gigabytes = Int where 1 <= it, "has to be 1 or more"
 
@@ -39,6 +44,8 @@ Options is cli.Cli {
   wins as "--wins N",
   within as "--within GAMES",
   unbeaten as "--unbeaten N",
+  until as "--until DATE",
+  venue as "--venue VENUE",
   remarkable as "--remarkable CHANCE",
   unusual as "--unusual CHANCE",
   memory as "--memory GB"
@@ -129,7 +136,7 @@ fn read_league(options: Options) -> Results {
     listed = matches.parse(text) catch e { fail bad_input(e.message()) }
     if listed.is_empty() { fail bad_input("the results have no teams") }
 
-    schedule = Schedule { matches: listed, until: none, venue: none }
+    schedule = Schedule { matches: listed, until: options.until, venue: options.venue }
     return Results { teams: schedule.teams(), schedule }
   }
 
@@ -144,7 +151,10 @@ fn missing_team(results: Results, asked: Str, claimed: Feat) -> Stop {
   (names, key) = (schedule.names(), Name(asked).key)
   name = names.first_where(each => each.key == key)
     else return unknown_team(asked, names.map(each => each.spelling))
-  Stop { trouble: :refused, message: report.refusal_without_games(name.spelling, claimed) }
+  Stop {
+    trouble: :refused,
+    message: report.refusal_without_games(name.spelling, claimed, schedule.venue),
+  }
 }
 
 fn unknown_team(asked: Str, names: [Text]) -> Stop {
@@ -153,14 +163,14 @@ fn unknown_team(asked: Str, names: [Text]) -> Stop {
 
 // A long window can need more memory than any machine has. With a minute to check, the desk is
 // better off hearing that now than watching the machine grind to a halt.
-fn check_memory(claimed: Feat, teams: [Team], allowed: Gigabytes) {
+fn check_memory(claimed: Feat, teams: [Team], allowed: Gigabytes, venue: Venue? = none) {
   bytes = rearrangements.bytes_needed(claimed, teams.map(team => team.totals()))
   needed = bytes.add(Nat.from_u64((1 << 30) - 1)).shr(30)
   if needed.compare(Nat.from_u64(u64(allowed))) <= 0 { return }
 
   fail Stop {
     trouble: :needs_memory,
-    message: "the results show {claimed.description()}, but the exact odds need about "
+    message: "the results show {report.claim_in_words(claimed, venue)}, but the exact odds need about "
       + "{needed.decimal().with_commas()} GB of memory. Claim a shorter window, or allow that with --memory",
   }
 }
@@ -219,7 +229,7 @@ fn run(options: Options) {
 
   // Memory is checked before the counting, for the whole league and against the desk's own limit.
   claim before assessment.assess(subject, _) {
-    any check_memory(checked, listed, allowed) returned _ {
+    any check_memory(checked, listed, allowed, _) returned _ {
       checked == subject.feat and listed == subject.teams and allowed == options.memory
     }
   }
@@ -231,10 +241,13 @@ fn run(options: Options) {
   claimant = league.find(teams, options.team) else fail missing_team(results, options.team, claimed)
 
   supported = assessment.check(teams, claimant, claimed, options.current) catch reason {
-    fail Stop { trouble: :refused, message: report.refusal(reason, teams[claimant], claimed) }
+    fail Stop {
+      trouble: :refused,
+      message: report.refusal(reason, teams[claimant], claimed, options.venue),
+    }
   }
 
-  check_memory(claimed, teams, options.memory)
+  check_memory(claimed, teams, options.memory, options.venue)
   assessed = assessment.assess(supported, thresholds)
   prove assessed.subject.teams == teams
   prove assessed.subject.teams[assessed.subject.claimant].is_called(options.team)

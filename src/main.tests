@@ -125,6 +125,16 @@ test "a mistake on the command line" with scenarios {
       "--unusual has to be a chance, such as 0.5% or 1/200 (see --help)",
     ),
     ("league City --wins 2 --remarkable 20%", "--remarkable (20%) can't be above --unusual (10%)"),
+    ("league City --wins 2 --until 2026-08-01", "--until needs --matches (see --help)"),
+    ("league City --wins 2 --venue home", "--venue needs --matches (see --help)"),
+    (
+      "league City --wins 2 --matches --until 2026-02-29",
+      "--until must be a date, such as 2026-01-02 (see --help)",
+    ),
+    (
+      "league City --wins 2 --matches --venue neutral",
+      "--venue has to be one of home, away (see --help)",
+    ),
     ("league Town --wins 2", "no team is called Town. The teams are Rovers, City, Athletic"),
     ("missing City --wins 2", "\"missing\": no such file or folder"),
   )
@@ -324,6 +334,123 @@ test "a team with no counted game is refused, and one that no row names is a mis
     )
     expect run_command("- United --matches --wins 1", input: listed)
       == stopped(2, "no team is called United. The teams are Rovers, City, Town")
+  })
+}
+
+test "a hot spell until a day" with scenarios {
+  expected = """
+    Claim: 3 wins in 4 games for City
+    Supported: their best is 4 wins in 4 games
+    When: 2026-08-08 to 2026-08-29, ended 1 game ago
+    Matches: 11 counted, 1 unplayed, 1 later
+
+    Team          W  D  L  Best  Chance     Qualifying  Rearrangements
+    Rovers        2  1  2     2  zero                0              30
+    City          4  1  1     4  about 94%          28              30
+    United        1  2  2     1  zero                0              30
+    Hove, Albion  1  2  3     1  zero                0              60
+
+    City alone: about 94%
+      exactly 14/15
+    League-wide, assuming that teams are independent: about 94%
+      exactly 14/15
+    Thresholds for the league-wide chance: remarkable below 1%, unusual below 1/2
+
+    For air: 3 wins in 4 games for City could well be chance: if each team's results came in a random order, and assuming that teams are independent, the chance that some team in this 4-team league would do at least as well is about 94%.
+
+    """
+  with_tool(() => {
+    expect run_command(
+      "- city --matches --wins 3 --within 4 --until 2026-09-05 --unusual 1/2",
+      input: six_rounds,
+    ) == CommandResult { stdout: expected }
+  })
+}
+
+test "an unbeaten run at home" with scenarios {
+  listed = """
+    date,home_team,away_team,home_score,away_score
+    2026-08-01,Rovers,City,2,0
+    2026-08-08,City,Rovers,1,0
+    2026-08-15,Rovers,Wanderers,0,0
+    2026-08-22,City,Wanderers,0,1
+    2026-08-29,Rovers,City,3,1
+    2026-09-05,City,Rovers,2,2
+    2026-09-12,Rovers,Wanderers,0,2
+    2026-09-19,Wanderers,Rovers,,
+
+    """
+  expected = """
+    Claim: 3 games unbeaten at home for Rovers
+    Supported: their best is 3 games unbeaten at home
+    When: 2026-08-01 to 2026-08-29, ended 1 game ago
+    Matches: 7 counted, 1 unplayed, 0 later
+
+    Team    W  D  L  Best  Chance     Qualifying  Rearrangements
+    Rovers  2  1  1     3  about 50%           6              12
+    City    1  1  1     1  zero                0               6
+
+    Rovers alone: about 50%
+      exactly 1/2
+    League-wide, assuming that teams are independent: about 50%
+      exactly 1/2
+    Thresholds for the league-wide chance: remarkable below 1%, unusual below 10%
+
+    For air: 3 games unbeaten at home for Rovers could well be chance: if each team's results came in a random order, and assuming that teams are independent, the chance that some team in this 2-team league would do at least as well is about 50%.
+
+    """
+  with_tool(() => {
+    expect run_command("- Rovers --matches --unbeaten 3 --venue home", input: listed)
+      == CommandResult { stdout: expected }
+  })
+}
+
+test "a refusal names the venue" with scenarios {
+  (claimed, reason) = each(
+    (
+      "--wins 2",
+      "2 wins in a row away from home for Rovers: their best is 1 win in a row away from home",
+    ),
+    (
+      "--wins 1 --within 4",
+      "1 win in 4 games away from home for Rovers: they have played only 3 games away from home",
+    ),
+    (
+      "--wins 1 --current --until 2026-08-14",
+      "1 win in a row away from home for Rovers: they have no counted game away from home",
+    ),
+  )
+  with_tool(() => {
+    expect run_command("- Rovers --matches --venue away {claimed}", input: six_rounds)
+      == stopped(1, "refused: the results don't show {reason}")
+  })
+}
+
+test "the message about memory names the venue" with scenarios {
+  rows = List.filled_by(162, at => "2026-08-01,Sox,Cubs,{at},{if at < 100 { 0 } else { 999 }}\n")
+  with_tool(() => {
+    ran = run_command(
+      "- Sox --matches --venue home --wins 30 --within 40",
+      input: headings + rows.join(""),
+    )
+    expect ran.exit_code == 4
+    expect ran.stderr.starts_with("streak: the results show 30 wins in 40 games at home, but ")
+  })
+}
+
+test "a row that's repeated after the last day is still a mistake" with scenarios {
+  listed = """
+    {headings}2026-08-01,Rovers,City,2,0
+    2026-08-08,City,Rovers,0,1
+
+    2026-08-15,Rovers,City,1,0
+    2026-08-15,Rovers,City,1,0
+    """
+  with_tool(() => {
+    expect run_command("- Rovers --matches --wins 2 --until 2026-08-08", input: listed) == stopped(
+      2,
+      "line 6: this repeats line 5. If they're two games, add a column that tells them apart",
+    )
   })
 }
 

@@ -7,7 +7,7 @@ import ./desk { Wording }
 import ./feat { Feat, is_best }
 import ./league { Team }
 import ./rounding { Rounded }
-import ./schedule { Schedule }
+import ./schedule { Schedule, Venue }
 
 // Whether a sentence may go on air. It opens with the number that was claimed, has the wording that
 // the thresholds call for, names the assumption, and ends with a figure that's true to the
@@ -76,6 +76,7 @@ pub fn text(assessed: Assessment, source: Schedule?) -> Text {
   subject = assessed.subject
   team = subject.teams[subject.claimant]
   thresholds = assessed.thresholds
+  venue = source?.venue
   (details, caution) = match source {
     some(schedule) =>
       (when_line(schedule, team, subject.feat) + matches_line(schedule), spelling_caution(schedule))
@@ -83,17 +84,28 @@ pub fn text(assessed: Assessment, source: Schedule?) -> Text {
   }
 
   """
-    Claim: {subject.feat.description()} for {team.name}
-    Supported: their best is {best_of(team, subject.feat)}
+    Claim: {claim_in_words(subject.feat, venue)} for {team.name}
+    Supported: their best is {best_of(team, subject.feat)}{at_venue(venue)}
     {details}
     {team_table(assessed)}
     {team.name} alone: {odds(assessed.team_chances[subject.claimant])}
     League-wide, assuming that teams are independent: {odds(assessed.league_chance)}
     Thresholds for the league-wide chance: remarkable below {thresholds.remarkable}, unusual below {thresholds.unusual}
     {caution}
-    For air: {sentence_for_air(assessed)}
+    For air: {sentence_for_air(assessed, venue)}
 
     """
+}
+
+// As in "8 wins in a row at home".
+pub fn claim_in_words(feat: Feat, venue: Venue?) -> Text { feat.description() + at_venue(venue) }
+
+fn at_venue(venue: Venue?) -> Str {
+  match venue {
+    some(:home) => " at home"
+    some(:away) => " away from home"
+    none => ""
+  }
 }
 
 fn best_of(team: Team, feat: Feat) -> Text {
@@ -188,11 +200,11 @@ fn spelling_caution(schedule: Schedule) -> Text {
 }
 
 // It says what the chance rests on, since the viewers hear nothing else of the report.
-fn sentence_for_air(assessed: Assessment) -> Text {
+fn sentence_for_air(assessed: Assessment, venue: Venue?) -> Text {
   claim is_fit_for_air(result, assessed)
 
   subject = assessed.subject
-  claimed = subject.feat.description()
+  claimed = claim_in_words(subject.feat, venue)
   name = subject.teams[subject.claimant].name
   sentence = "{claimed} for {name} {assessed.wording.phrase}: "
     + "if each team's results came in a random order, and assuming that teams are independent, "
@@ -204,16 +216,21 @@ fn sentence_for_air(assessed: Assessment) -> Text {
 
 fn ended(games_ago: Int) -> Text { "ended {games_ago.with_noun("game", "games")} ago" }
 
-pub fn refusal(reason: Refusal, team: Team, feat: Feat) -> Text {
+pub fn refusal(reason: Refusal, team: Team, feat: Feat, venue: Venue?) -> Text {
   explanation = match reason {
-    :too_few_games(played) => "they have played only {played.with_noun("game", "games")}"
-    :falls_short(best) => "their best is {feat.description_with(best)}"
+    :too_few_games(played) =>
+      "they have played only {played.with_noun("game", "games")}{at_venue(venue)}"
+    :falls_short(best) => "their best is {feat.description_with(best)}{at_venue(venue)}"
     :ended(games_ago) => "it isn't current, since it {ended(games_ago)}"
   }
 
-  "refused: the results don't show {feat.description()} for {team.name}: {explanation}"
+  refused(team.name, feat, venue, explanation)
 }
 
-pub fn refusal_without_games(name: Str, feat: Feat) -> Text {
-  "refused: the results don't show {feat.description()} for {name}: they have no counted game"
+pub fn refusal_without_games(name: Str, feat: Feat, venue: Venue?) -> Text {
+  refused(name, feat, venue, "they have no counted game{at_venue(venue)}")
+}
+
+fn refused(name: Str, feat: Feat, venue: Venue?, explanation: Str) -> Text {
+  "refused: the results don't show {claim_in_words(feat, venue)} for {name}: {explanation}"
 }
