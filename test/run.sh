@@ -62,6 +62,26 @@ league 360 30 20 0 | "$PROGRAM" - T0 --unbeaten 20 > out
 expect_text 'T0 alone: about 1 in 2,700,000'
 expect_text 'this 360-team league would do at least as well is about 1 in 7,500.'
 
+# A season of 30 teams and 162 games, newest row first. T0 wins its first 110 games and loses the rest.
+awk 'BEGIN {
+  print "date,home_team,away_team,home_score,away_score"
+  for (day = 161; day >= 0; day--) {
+    date = sprintf("2026-%02d-%02d", 4 + int(day / 27), 1 + day % 27)
+    printf "%s,T0,T%d,%d,1\n", date, 1 + day % 29, day < 110 ? 2 : 0
+    for (i = 1; i < 15; i++) {
+      printf "%s,T%d,T%d,%d,1\n", date, 1 + (day + i) % 29, 1 + (day + 29 - i) % 29, (day + i * i) % 3
+    }
+  }
+}' > season.csv
+"$PROGRAM" --matches season.csv T0 --wins 22 > out
+expect_text 'When: 2026-04-01 to 2026-08-02, ended 52 games ago'
+expect_text 'Matches: 2,430 counted, 0 unplayed, 0 later'
+expect_text ' 47,676,051,944,753,991,679,791,265,762,660,190,300,171 '
+
+"$PROGRAM" --until 2026-08-02 --venue home --current --matches season.csv T0 --wins 110 > out
+expect_text 'When: 2026-04-01 to 2026-08-02, still going'
+expect_text 'Matches: 1,650 counted, 0 unplayed, 780 later'
+
 code=0
 "$PROGRAM" baseball T0 --wins 53 > out 2> err || code=$?
 [ "$code" = 1 ] && [ ! -s out ] || fail "expected a refusal and no report, but got code $code"
