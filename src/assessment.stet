@@ -1,7 +1,7 @@
 // Checks a commentator's claim against the results, and works out how remarkable it is.
 import ./chance { Chance, joint_cases, joint_failures }
 import ./desk { Thresholds, Wording }
-import ./feat { Feat, has_feat, is_best, is_current }
+import ./feat { Feat, Stretch, has_feat, is_best, is_current, is_latest }
 import ./league { Team }
 import ./rearrangements { is_count }
 
@@ -38,6 +38,14 @@ pub fn check(
 
   claim if fails :falls_short(best) {
     is_best(feat, teams[claimant].results, best) and best < feat.needed
+  }
+
+  claim if fails :ended(games_ago) {
+    any stretch: Stretch {
+      is_latest(feat, teams[claimant].results, stretch)
+        and games_ago == teams[claimant].results.size - stretch.end
+        and games_ago > 0
+    }
   }
 
   results = teams[claimant].results

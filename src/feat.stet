@@ -148,15 +148,49 @@ fn Feat.fullest_window(self, results: [Outcome]) -> Size {
 // Some games in a row: those from position `start` up to, but not including, `end`.
 pub data Stretch { start: Size, end: Size } where start < end
 
+// Whether this is the whole of a run that's long enough, or just one window with enough wins, and
+// no later game completes the feat again.
+pub spec fn is_latest(feat: Feat, results: [Outcome], stretch: Stretch) -> Bool {
+  Stretch { start, end } = stretch
+  if end > results.size { return false }
+
+  is_whole_run = hit_count(feat.kind, results[start..end]) == end - start
+    and (start == 0 or not is_hit(feat.kind, results[start - 1]))
+    and (end == results.size or not is_hit(feat.kind, results[end]))
+  hit_count(feat.kind, results[start..end]) >= feat.needed
+    and (if feat.needed == feat.window { is_whole_run } else { end - start == feat.window })
+    and every later in end + 1..=results.size { window_hits(feat, results, later) < feat.needed }
+}
+
 // Returns the whole of the latest run that's long enough, or the latest full window that has enough
 // wins.
 pub fn Feat.latest_in(self, results: [Outcome]) -> Stretch {
+  proved require results.size >= @window and has_feat(self, results)
+  claim never panics
+  claim is_latest(self, results, result)
+
+  // Those games would support the claim by themselves.
+  claim result.end - result.start >= @window and has_feat(self, results[result.start..result.end])
+  claim (result.end == results.size) == is_current(self, results)
+
   for last in reverse @window - 1..results.size {
+    invariant every later in last + 1..=results.size { window_hits(self, results, later) < @needed }
+
     end = last + 1
     var start = end - @window
     if results[start..end].count(outcome => is_hit(@kind, outcome)) < @needed { continue }
 
-    while @is_run() and start > 0 and is_hit(@kind, results[start - 1]) { start -= 1 }
+    while @is_run() and start > 0 and is_hit(@kind, results[start - 1]) {
+      invariant 0 <= start <= end - @window
+      invariant if @is_run() {
+        hit_count(@kind, results[start..end]) == end - start
+      } else {
+        start == end - @window
+      }
+
+      start -= 1
+    }
+
     return Stretch { start, end }
   }
 

@@ -6,7 +6,7 @@ import system
 import time { Date }
 import ./assessment { Assessment }
 import ./desk { Threshold, Thresholds }
-import ./feat { Feat, Games }
+import ./feat { Feat, Games, is_current }
 import ./league { Team }
 import ./matches { Name }
 import ./rearrangements
@@ -104,30 +104,43 @@ fn Options.thresholds(self) -> Thresholds {
   Thresholds { remarkable: @remarkable, unusual: @unusual }
 }
 
-spec fn are_teams_in_file(teams: [Team], contents: [u8]) -> Bool {
-  opaque
-
-  contents.utf8() is some(text) and league.are_teams_in(teams, text)
-}
-
-spec fn is_unusable(contents: [u8]) -> Bool {
-  text = contents.utf8() else return true
-  league.has_mistake(text) or league.entries(text.lines()).size == 0
-}
-
 // A league's teams, and the matches that they came from unless they were entered as letters.
 data Results { teams: List<Team>, schedule: Schedule? }
 
+// Whether this is the league that the file holds, when it's read and counted as the options say.
+spec fn are_results_in_file(results: Results, options: Options, contents: [u8]) -> Bool {
+  opaque
+
+  text = contents.utf8() else return false
+  match results.schedule {
+    none => not options.matches and league.are_teams_in(results.teams, text)
+    some(schedule) => options.matches
+      and matches.are_matches_in(schedule.matches, text)
+      and schedule.until == options.until
+      and schedule.venue == options.venue
+      and schedule.has_league(results.teams)
+  }
+}
+
+spec fn is_unusable(contents: [u8], options: Options) -> Bool {
+  text = contents.utf8() else return true
+  not options.matches and (league.has_mistake(text) or league.entries(text.lines()).size == 0)
+}
+
 fn read_league(options: Options) -> Results {
   claim before io.reader_or_stdin(path) { path == options.file.path() }
-  claim if succeeds and not options.matches {
-    any io.Reader.read_all(_, _) returned contents { are_teams_in_file(result.teams, contents) }
+  claim if succeeds {
+    any io.Reader.read_all(_, _) returned contents {
+      are_results_in_file(result, options, contents)
+    }
   }
 
-  claim if fails and not options.matches {
+  claim if fails {
     (io.reader_or_stdin failed _)
       or (io.Reader.read_all failed _)
-      or any io.Reader.read_all(_, _) returned contents { is_unusable(contents) }
+      or (any io.Reader.read_all(_, _) returned contents { is_unusable(contents, options) })
+      or (options.matches and (matches.parse failed _))
+      or (options.matches and any matches.parse(_) returned listed { listed.is_empty() })
   }
 
   bytes = io.reader_or_stdin(options.file.path()).read_all() catch e { fail bad_input("{e}") }
@@ -147,6 +160,10 @@ fn read_league(options: Options) -> Results {
 
 // Says why a team isn't in the league: the file doesn't name it, or none of its games is counted.
 fn missing_team(results: Results, asked: Str, claimed: Feat) -> Stop {
+  claim (result.trouble == :refused)
+    == (results.schedule is some(schedule)
+      and schedule.names_team(league.key_of(league.printable_name(asked))))
+
   schedule = results.schedule else return unknown_team(asked, results.teams.map(team => team.name))
   (names, key) = (schedule.names(), Name(asked).key)
   name = names.first_where(each => each.key == key)
@@ -177,11 +194,12 @@ fn check_memory(claimed: Feat, teams: [Team], allowed: Gigabytes, venue: Venue? 
 
 // Whether this assesses what the desk asked about: its claim, for its team, among all the teams in
 // the file, by its thresholds. An Assessment's own claims say that it's supported and exact.
-spec fn answers(assessed: Assessment, options: Options, contents: [u8]) -> Bool {
+spec fn answers(assessed: Assessment, options: Options, results: Results) -> Bool {
   subject = assessed.subject
-  are_teams_in_file(subject.teams, contents)
+  subject.teams == results.teams
     and subject.teams[subject.claimant].is_called(options.team)
     and options.make_claim(subject.feat)
+    and (not options.current or is_current(subject.feat, subject.teams[subject.claimant].results))
     and assessed.thresholds.remarkable == options.remarkable
     and assessed.thresholds.unusual == options.unusual
 }
@@ -190,27 +208,37 @@ fn run(options: Options) {
   // Nothing is printed but a report on what was asked. So a claim that the results don't support
   // gets no sentence for air.
   claim before io.write_stdout(printed) {
-    any io.Reader.read_all(_, _) returned contents {
+    any read_league(_) returned results {
       any assessment.assess(_, _) returned answer {
-        answers(answer, options, contents) and report.is_report_on(printed, answer)
+        answers(answer, options, results)
+          and report.is_report_from(printed, answer, results.schedule)
       }
     }
   }
 
+  // The league is read once, from the desk's file. read_league claims that it's all of that file.
+  claim before read_league(given) { given == options }
   claim before io.reader_or_stdin(path) { path == options.file.path() }
   claim io.Reader.read_all.calls.size <= 1 and io.write_stdout.calls.size <= 1
   claim succeeds == (io.write_stdout returned _)
 
-  // A claim is refused just when the check fails, and what's checked is what was asked.
+  // A claim is refused just when the check fails or the team has no counted game, and what's
+  // checked is what was asked.
   claim before assessment.check(listed, at, checked, must_be_current) {
     at < listed.size
       and listed[at].is_called(options.team)
       and options.make_claim(checked)
       and must_be_current == options.current
-      and any io.Reader.read_all(_, _) returned contents { are_teams_in_file(listed, contents) }
+      and any read_league(_) returned results { listed == results.teams }
   }
 
-  claim (fails Stop { trouble: :refused, .. }) == (assessment.check failed _)
+  claim (fails Stop { trouble: :refused, .. })
+    == ((assessment.check failed _) or (missing_team returned Stop { trouble: :refused, .. }))
+  claim before missing_team(looked_in, name, _) {
+    name == options.team
+      and (league.find returned none)
+      and any read_league(_) returned results { looked_in == results }
+  }
 
   // The desk goes without its report only for one of these reasons.
   claim if fails {
@@ -255,7 +283,8 @@ fn run(options: Options) {
   prove assessed.thresholds.remarkable == options.remarkable
   prove assessed.thresholds.unusual == options.unusual
   text = report.text(assessed, results.schedule)
-  prove report.is_report_on(text, assessed)
+  prove report.is_report_from(text, assessed, results.schedule)
+  prove answers(assessed, options, results)
   io.write_stdout(text) catch e {
     fail Stop { trouble: :output_lost, message: "the report is incomplete: {e}" }
   }

@@ -1,7 +1,7 @@
 // Reads a list of matches from CSV: a row of headings, and then a row for each match.
 import big { Nat }
 import csv
-import time { Date }
+import time { Date, date_text }
 import unicode
 import ./league
 
@@ -52,8 +52,67 @@ pub fn InvalidRow.message(self) -> Text {
   "line {@line_number}: {explanation}"
 }
 
+// The cell under the heading that has this name.
+spec fn cell_under(name: Str, headings: [Text], cells: [Text]) -> Text? {
+  at = try headings.find_where(heading => names_column(heading, name))
+  if at < cells.size { cells[at] } else { none }
+}
+
+spec fn is_number(value: [u8], number: Nat) -> Bool {
+  value.size > 0
+    and (every byte in value { '0' <= byte <= '9' })
+    and value_of_digits(value, 10) == number.value()
+}
+
+spec fn is_score(score: Score?, home: Str, away: Str) -> Bool {
+  match score {
+    some(played) => is_number(home, played.home) and is_number(away, played.away)
+    none => home.size == 0 and away.size == 0
+  }
+}
+
+// Whether this is the match in that row, with each of its parts from the column of that name.
+spec fn Match.is_in(self, cells: [Text], headings: [Text]) -> Bool {
+  opaque
+
+  cells.size == headings.size
+    and cell_under("date", headings, cells) is some(date)
+    and cell_under("home_team", headings, cells) is some(home)
+    and cell_under("away_team", headings, cells) is some(away)
+    and cell_under("home_score", headings, cells) is some(home_score)
+    and cell_under("away_score", headings, cells) is some(away_score)
+    and unicode.trim(date) == date_text(@date)
+    and @home.spelling == league.printable_name(home)
+    and @away.spelling == league.printable_name(away)
+    and is_score(@score, unicode.trim(home_score), unicode.trim(away_score))
+}
+
+// Whether there's a match for each row below the headings, in order.
+spec fn are_matches_of(matches: [Match], rows: [Row]) -> Bool {
+  if rows.size == 0 { return matches.size == 0 }
+  matches.size == rows.size - 1
+    and every at, fixture in matches { fixture.is_in(rows[at + 1].cells, rows[0].cells) }
+}
+
+// Whether these are all the rows of that CSV text.
+spec fn are_rows_in(rows: [Row], text: Str) -> Bool {
+  csv.has_same_cells(rows.map(row => row.cells), csv.table_of(csv.without_bom(text, true), ','))
+}
+
+// Whether these are just the matches that the text lists, in its order.
+pub spec fn are_matches_in(matches: [Match], text: Str) -> Bool {
+  opaque
+
+  any rows: List<Row> {
+    are_rows_in(rows, with_strict_quotes(text))
+      and are_matches_of(matches, rows.filter(row => not is_blank(row.cells)))
+  }
+}
+
 // Reads every match, in the file's order, or fails at the first mistake.
 pub fn parse(text: Str) -> List<Match> {
+  claim if succeeds { are_matches_in(result, text) }
+
   (rows, broken) = read_rows(with_strict_quotes(text))
   matches = matches_in(rows.filter(row => not is_blank(row.cells)))
   if broken is some(invalid) { fail invalid }
@@ -69,8 +128,16 @@ data Row { line_number: Size, cells: List<Text> }
 
 // Returns the rows as far as any broken quoting, since one of them may have an earlier mistake.
 fn read_rows(text: Str) -> (List<Row>, InvalidRow?) {
+  claim if result.1 is none { are_rows_in(result.0, text) }
+
   var reader = csv.reader(text, ','), rows = List<Row>()
+  spec all_rows = csv.table_of(csv.without_bom(text, true), ',')
   loop {
+    invariant reader.separator_byte() == ',' and not reader.is_exact()
+    invariant rows.size <= all_rows.size
+    invariant all_rows[rows.size..] == csv.table_of(reader.remaining(), ',')
+    invariant csv.has_same_cells(rows.map(row => row.cells), all_rows[..rows.size])
+
     has_row = reader.next() catch e {
       return (rows, InvalidRow { line_number: reader.line, mistake: :broken_quoting(e) })
     }
@@ -83,13 +150,18 @@ fn read_rows(text: Str) -> (List<Row>, InvalidRow?) {
 fn is_blank(cells: [Text]) -> Bool { cells.size == 1 and unicode.trim(cells[0]).is_empty() }
 
 fn matches_in(rows: [Row]) -> List<Match> {
+  claim if succeeds { are_matches_of(result, rows) }
+
   headings = rows.first() else return []
   columns = find_columns(headings.cells) catch mistake {
     fail InvalidRow { line_number: headings.line_number, mistake }
   }
 
   var matches = List<Match>(), played = Map<Identity, Size>()
-  for row in rows[1..] {
+  for at, row in rows[1..] {
+    invariant matches.size == at
+    invariant every done, each in matches { each.is_in(rows[done + 1].cells, headings.cells) }
+
     line_number = row.line_number
     fixture = columns.parse_match(row.cells) catch mistake {
       fail InvalidRow { line_number, mistake }
@@ -117,7 +189,18 @@ data Columns {
   away_score: Size,
 }
 
+spec fn Columns.are_of(self, headings: [Text]) -> Bool {
+  @count == headings.size
+    and headings.find_where(heading => names_column(heading, "date")) == @date
+    and headings.find_where(heading => names_column(heading, "home_team")) == @home_team
+    and headings.find_where(heading => names_column(heading, "away_team")) == @away_team
+    and headings.find_where(heading => names_column(heading, "home_score")) == @home_score
+    and headings.find_where(heading => names_column(heading, "away_score")) == @away_score
+}
+
 fn find_columns(headings: [Text]) -> Columns {
+  claim if succeeds { result.are_of(headings) }
+
   Columns {
     count: headings.size,
     date: find_column(headings, "date"),
@@ -141,6 +224,12 @@ fn find_column(headings: [Text], name: Str) -> Size {
 fn names_column(heading: Str, name: Str) -> Bool { unicode.trim(heading).lower_ascii() == name }
 
 fn Columns.parse_match(self, cells: [Text]) -> Match {
+  claim if succeeds {
+    every headings: List<Text> {
+      if @are_of(headings) { result.is_in(cells, headings) }
+    }
+  }
+
   if cells.size != @count { fail Mistake.wrong_length(cells.size, @count) }
 
   typed_date = unicode.trim(cells[@date])
@@ -154,6 +243,8 @@ fn Columns.parse_match(self, cells: [Text]) -> Match {
 }
 
 fn parse_score(home: Str, away: Str) -> Score? {
+  claim if succeeds { is_score(result, home, away) }
+
   if home.is_empty() and away.is_empty() { return none }
   if home.is_empty() or away.is_empty() { fail Mistake.lone_score }
   Score { home: parse_points(home), away: parse_points(away) }

@@ -1,13 +1,15 @@
 // What the desk reads. The sentence for air comes last, so that a large league can't push it off
 // the screen.
+import time { date_text }
 import unicode
-import ./assessment { Assessment, Refusal }
+import ./assessment { Assessment, Refusal, Supported }
 import ./chance { Chance }
 import ./desk { Wording }
-import ./feat { Feat, is_best }
+import ./feat { Feat, Stretch, has_feat, is_best, is_current, is_latest }
 import ./league { Team }
+import ./matches { Name }
 import ./rounding { Rounded }
-import ./schedule { Schedule, Venue }
+import ./schedule { Game, Schedule, Venue, seasons_agree }
 
 // Whether a sentence may go on air. It opens with the number that was claimed, has the wording that
 // the thresholds call for, names the assumption, and ends with a figure that's true to the
@@ -69,17 +71,82 @@ pub spec fn is_report_on(report: [u8], assessed: Assessment) -> Bool {
     }
 }
 
+// Whether this line gives the days of some games that support the claim by themselves, and are the
+// latest that do. It says "still going" just when the claim is current.
+spec fn is_when_line(line: [u8], games: [Game], feat: Feat) -> Bool {
+  opaque
+
+  results = games.map(game => game.outcome)
+  any stretch: Stretch {
+    games_ago = games.size - stretch.end
+    since = if is_current(feat, results) {
+      "still going".bytes
+    } else {
+      "ended ".bytes
+        + decimal_with_commas(games_ago)
+        + if games_ago == 1 { " game ago".bytes } else { " games ago".bytes }
+    }
+
+    is_latest(feat, results, stretch)
+      and stretch.end - stretch.start >= feat.window
+      and has_feat(feat, results[stretch.start..stretch.end])
+      and line
+        == "When: ".bytes
+          + date_text(games[stretch.start].date)
+          + " to ".bytes
+          + date_text(games[stretch.end - 1].date)
+          + ", ".bytes
+          + since
+          + "\n".bytes
+  }
+}
+
+// Whether these lines say when the team did it, and then how many matches have each status.
+spec fn are_details(lines: [u8], schedule: Schedule, team: Team, feat: Feat) -> Bool {
+  opaque
+
+  any games: List<Game> {
+    any when: Text {
+      schedule.is_season_of(games, league.key_of(team.name))
+        and is_when_line(when, games, feat)
+        and lines == when.bytes + matches_in_words(schedule)
+    }
+  }
+}
+
+spec fn matches_in_words(schedule: Schedule) -> [u8] {
+  "Matches: ".bytes
+    + decimal_with_commas(schedule.number(:counted))
+    + " counted, ".bytes
+    + decimal_with_commas(schedule.number(:unplayed))
+    + " unplayed, ".bytes
+    + decimal_with_commas(schedule.number(:later))
+    + " later\n".bytes
+}
+
+// Whether this is a report on the assessment, which has those lines too if it's from matches.
+pub spec fn is_report_from(report: [u8], assessed: Assessment, source: Schedule?) -> Bool {
+  opaque
+
+  subject = assessed.subject
+  schedule = source else return is_report_on(report, assessed)
+  is_report_on(report, assessed) and any lines: Text {
+    are_details(lines, schedule, subject.teams[subject.claimant], subject.feat)
+      and report.contains(lines)
+  }
+}
+
 // The schedule is the one that the teams came from, or none if they were entered as letters.
 pub fn text(assessed: Assessment, source: Schedule?) -> Text {
-  claim is_report_on(result, assessed)
+  proved require if source is some(schedule) { schedule.has_league(assessed.subject.teams) }
+  claim is_report_from(result, assessed, source)
 
   subject = assessed.subject
   team = subject.teams[subject.claimant]
   thresholds = assessed.thresholds
   venue = source?.venue
   (details, caution) = match source {
-    some(schedule) =>
-      (when_line(schedule, team, subject.feat) + matches_line(schedule), spelling_caution(schedule))
+    some(schedule) => (details_of(schedule, subject), spelling_caution(schedule))
     none => ("", totals_caution(subject.teams))
   }
 
@@ -116,14 +183,36 @@ fn best_of(team: Team, feat: Feat) -> Text {
   feat.description_with(feat.best_in(team.results))
 }
 
-fn when_line(schedule: Schedule, team: Team, feat: Feat) -> Text {
-  games = schedule.games_of(league.key_of(team.name))
-  stretch = feat.latest_in(team.results)
+fn details_of(schedule: Schedule, subject: Supported) -> Text {
+  proved require schedule.has_league(subject.teams)
+  claim are_details(result, schedule, subject.teams[subject.claimant], subject.feat)
+
+  team = subject.teams[subject.claimant]
+  key = league.key_of(team.name)
+  games = schedule.games_of(key)
+  prove any name: Name { schedule.has_team(team, name) and name.key == key }
+  prove every others: List<Game> {
+    if schedule.is_season_of(others, key) { games == others }
+  } by {
+    seasons_agree(schedule, key, games, others)
+  }
+
+  prove team.results == games.map(game => game.outcome)
+  when_line(games, subject.feat) + matches_line(schedule)
+}
+
+fn when_line(games: [Game], feat: Feat) -> Text {
+  proved require games.size >= feat.window and has_feat(feat, games.map(game => game.outcome))
+  claim is_when_line(result, games, feat)
+
+  stretch = feat.latest_in(games.map(game => game.outcome))
   since = if stretch.end == games.size { "still going" } else { ended(games.size - stretch.end) }
   "When: {games[stretch.start].date} to {games[stretch.end - 1].date}, {since}\n"
 }
 
 fn matches_line(schedule: Schedule) -> Text {
+  claim result == matches_in_words(schedule)
+
   "Matches: {schedule.count(:counted).with_commas()} counted, "
     + "{schedule.count(:unplayed).with_commas()} unplayed, "
     + "{schedule.count(:later).with_commas()} later\n"
