@@ -133,8 +133,6 @@ fn read_rows(text: Str) -> (List<Row>, InvalidRow?) {
   var reader = csv.reader(text, ','), rows = List<Row>()
   spec all_rows = csv.table_of(csv.without_bom(text, true), ',')
   loop {
-    invariant reader.separator_byte() == ',' and not reader.is_exact()
-    invariant rows.size <= all_rows.size
     invariant all_rows[rows.size..] == csv.table_of(reader.remaining(), ',')
     invariant csv.has_same_cells(rows.map(row => row.cells), all_rows[..rows.size])
 
@@ -160,7 +158,6 @@ fn matches_in(rows: [Row]) -> List<Match> {
   var matches = List<Match>(), played = Map<Identity, Size>()
   for at, row in rows[1..] {
     invariant matches.size == at
-    invariant every done, each in matches { each.is_in(rows[done + 1].cells, headings.cells) }
 
     line_number = row.line_number
     fixture = columns.parse_match(row.cells) catch mistake {

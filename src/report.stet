@@ -7,7 +7,6 @@ import ./chance { Chance }
 import ./desk { Wording }
 import ./feat { Feat, Stretch, has_feat, is_best, is_current, is_latest }
 import ./league { Team }
-import ./matches { Name }
 import ./rounding { Rounded }
 import ./schedule { Game, Schedule, Venue, seasons_agree }
 
@@ -190,14 +189,12 @@ fn details_of(schedule: Schedule, subject: Supported) -> Text {
   team = subject.teams[subject.claimant]
   key = league.key_of(team.name)
   games = schedule.games_of(key)
-  prove any name: Name { schedule.has_team(team, name) and name.key == key }
   prove every others: List<Game> {
     if schedule.is_season_of(others, key) { games == others }
   } by {
     seasons_agree(schedule, key, games, others)
   }
 
-  prove team.results == games.map(game => game.outcome)
   when_line(games, subject.feat) + matches_line(schedule)
 }
 

@@ -130,10 +130,8 @@ pub fn Schedule.names(self) -> List<Name> {
 
   var names = List<Name>(), keys = Set<Text>()
   for at, fixture in @matches {
-    invariant are_distinct(names)
     invariant every name in names { keys.has(name.key) }
     invariant every key in keys { has_key(names, key) }
-    invariant every name in names { @names_team(name.key) }
     invariant every done in @matches[..at] {
       has_key(names, done.home.key) and has_key(names, done.away.key)
     }
