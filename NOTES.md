@@ -60,7 +60,8 @@
   first, and blank lines count toward the number.
 - A row ends at LF or CR LF, and a bare CR outside quotes is a mistake. Only the file's start may have
   a byte order mark.
-- Spaces are ignored both inside and outside a value's quotes. A line with one empty value is blank.
+- Spaces of any kind are ignored around a value, and plain ones and tabs outside its quotes too. A line
+  with one empty value is blank.
 - A name may have a colon or start with `#`. One with only unseen characters is empty.
 - A score is plain digits, of any length. `07` is 7, and `+7` and `7.0` are mistakes.
 - A row repeats another if it has the same date, teams and scores, however they're written, and just

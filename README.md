@@ -40,14 +40,17 @@ The first of those prints:
 Spaces, commas, small letters and blank lines are fine, and a line that starts with `#` and a
 space is a comment. Give `-` as the file to read standard input.
 
+**`--current`** refuses the claim unless the team's last N counted games support it, or its last
+GAMES with `--within`. It changes nothing in the report: the odds are still for anywhere in the season.
+
 **The wording** is "looks remarkable" if the league-wide chance is below `--remarkable` (1%), "looks
 unusual" if it's below `--unusual` (10%), and otherwise "could well be chance".
 
 **The time** is under a second for a streak or an unbeaten run in a league of 30 teams and 162 games,
-and a second or two for a window of up to 20 games. Longer windows soon cost more, and the largest
-that are allowed take about a minute on four cores. If one could need more than 4 GB, as 23 wins in 30
-games can, the command says so at once, and `--memory GB` allows more. That estimate errs on the high
-side.
+from letters or from matches, and a second or two for a window of up to 20 games. Longer windows soon
+cost more, and the largest that are allowed take about a minute on four cores. If one could need more
+than 4 GB, as 23 wins in 30 games can, the command says so at once, and `--memory GB` allows more.
+That estimate errs on the high side.
 
 | Exit code | Meaning |
 |-|-|
@@ -57,21 +60,66 @@ side.
 | 3 | The report couldn't be written. |
 | 4 | The window needs more memory than is allowed. |
 
+## Working from a list of matches
+With `--matches`, the file is CSV, quoted as spreadsheets write it:
+
+    tmp/streak examples/matches.csv Rovers --matches --wins 3 --venue home --current
+
+Its first row names the columns `date`, `home_team`, `away_team`, `home_score` and `away_score`, in any
+order and capitals. Other columns, blank lines and spaces around a value are ignored, and there are no
+comments. Dates are YYYY-MM-DD, and scores are whole numbers from 0. A match with both scores empty is
+unplayed. Each team's games go by date, and by row within a day. The league is the teams with a counted
+game, ordered and spelled as the file first names them. A claim for a team with none is refused.
+
+- **`--until DATE`** counts only the matches on or before that day.
+- **`--venue home`** or **`--venue away`** counts only those games, for every team.
+
+The report gains two lines:
+
+    Claim: 3 wins in a row at home for Rovers
+    Supported: their best is 3 wins in a row at home
+    When: 2026-08-01 to 2026-08-29, still going
+    Matches: 10 counted, 2 unplayed, 0 later
+
+"When" spans the whole of the team's latest run that's long enough, or its latest GAMES games in a row
+with enough wins. That needn't be its best. If it has counted games since, the line ends as in "ended 3
+games ago". "Later" means played after `--until`, and `--venue` doesn't change the three numbers.
+
+**A mistake** is told with its line's number, even in a row that wouldn't be counted: a needed column
+that's missing or repeated, broken quoting, too few or too many values, a bad date, an empty name, a bad
+or lone score, or a team playing itself. So is a played row that repeats an earlier one in every column.
+To tell a doubleheader's games apart, add a column such as a game number.
+
+**A misspelled name** splits a team's season. So the report names any team that's in fewer than half as
+many rows as the most frequent one: "Caution: few matches for Rovres. Check the spelling." This can't
+catch every misspelling. It misses one that's used often, or that's another team's name, so look over
+the table too.
+
 ## What's proved
 These hold for every answer that's given, at any size. They don't say that the command finishes, or
 how soon.
 
-**Reading**
+**Reading letters**
 - Every line that isn't blank or a comment becomes one team, in order, with all of its results in
   order. A line such as `#1 Duke: WWL`, or one that hides another behind a bare CR, is never passed
   over as a comment.
 - No name is counted twice. Which names are the same is only tested.
 - The results are refused only if they can't be read, aren't UTF-8, have no teams, or have a line
   that's malformed or repeats a team.
+
+**Reading matches**
+- Unless the file is refused, every row below the headings that isn't blank becomes one match, with
+  the date, names and scores from the columns of those names. Which files are refused is only tested.
+- Each match is just one of counted, unplayed or later.
+- The league is the teams that have a counted game, each once. A team's results are its counted games
+  at the chosen venue, each once, by date and then by row, with the higher score winning.
+- From there on, they're assessed as letters are, so all that's below holds for both.
+
+**Reading the options**
 - A threshold is exactly the percentage or fraction that was typed, and any from 0 to 100% is read,
   up to 5,000 characters.
 - The claim, the team and the thresholds that are assessed are those in the options, and the league
-  is every team in the file.
+  is the file's, counted as `--until` and `--venue` say.
 
 **Counting**
 - For a streak, an unbeaten run or wins within a window of any length, each team's count is exactly
@@ -79,8 +127,9 @@ how soon.
   that has the feat. Its total of rearrangements is exact too. A window's counts are packed side by
   side in big numbers, and no overflow between them reaches a count that's used.
 - A team's "best" is its longest run, or its most wins in any window.
-- A claim is refused just when the team's results don't have it, or the team has played fewer games
-  than it speaks of. A refused claim prints nothing on standard output.
+- A claim is refused just when the team's counted games don't have it, or are fewer than it speaks of,
+  or with `--current`, when its last games don't have it. A refused claim prints nothing on standard
+  output.
 - The league-wide chance is exactly the chance of at least one team, given each team's counts and
   independence. It's never below any one team's chance.
 
@@ -92,6 +141,9 @@ how soon.
   independence, and ends with such a figure for the league-wide chance.
 - The report gives the team's chance and the league's under their own labels, and the league's label
   names the assumption. The row that's made for each team has its own totals, best, chance and counts.
+- A report from matches has the true three numbers, and a "When" line with the dates of the latest
+  whole run or full window that has the feat. Those games support the claim by themselves. It says
+  "still going" just when `--current` would accept the claim, and otherwise how many games ago it ended.
 - Apart from the help, nothing but one such report is written to standard output. Once the options
   have been read, the exit code is 0 just when the report was written.
 - The command stops without a report only for a mistake in the options or the results, an unknown
@@ -102,15 +154,19 @@ That a reduced fraction equals the counted one is checked on every call.
 
 ### Where the proofs stop
 - They start from the options as Stet's library read them, and from the file's bytes. They take its
-  word for big numbers and for where a line ends.
-- They rest on a few short definitions: `has_feat` in src/feat.stet, `orders` and `qualifying` in
-  src/rearrangements.stet, and `joint_cases` and `joint_failures` in src/chance.stet. Tests compare
-  the answers with writing out every rearrangement, in case one of those says the wrong thing.
+  word for big numbers, dates, where a line ends, and how CSV is split once it has dropped the spaces
+  around quotes.
+- They rest on a few short definitions: `has_feat`, `is_current` and `is_latest` in src/feat.stet,
+  `game_for` in src/schedule.stet, `orders` and `qualifying` in src/rearrangements.stet, and
+  `joint_cases` and `joint_failures` in src/chance.stet. Tests compare the answers with plain models,
+  in case one of those says the wrong thing.
 - They say what the report has in it, and not that it has nothing else.
 
 ## What's only tested
-- The report's other words and its layout: how the claim is described, the lines for the best and
-  the thresholds, the table's headings and that its rows are printed, and the caution.
+- The report's other words and its layout: how the claim and its venue are described, the lines for
+  the best and the thresholds, the table's headings and that its rows are printed, and both cautions.
+- For matches: that each mistake is refused, a repeated row included, and nothing else is; the line's
+  number; which rows are blank and which heading names a column; and the teams' order and spelling.
 - That fractions are in lowest terms, and that "1 in N" has two digits.
 - That names are the same just when they differ only in capitals, spacing or unseen characters.
 - The names and defaults of the options, the messages for refusals and mistakes, and which exit code
@@ -118,5 +174,6 @@ That a reduced fraction equals the counted one is checked on every call.
 - The estimate of memory, and how it's compared with the limit. It's tested against peaks that were
   measured by hand, and nothing enforces it while the counting runs.
 
-The whole command is compared with a plain model on generated leagues. The built program's counts for
+The whole command is compared with a plain model on generated leagues. On generated lists of matches,
+its report is compared with the one for the same games typed as letters. The built program's counts for
 windows of 10 to 30 games, in seasons of 38 and 162, are compared with counts made by other methods.

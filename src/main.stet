@@ -1,4 +1,5 @@
-// streak FILE TEAM (--wins N [--within GAMES] | --unbeaten N)
+// streak FILE TEAM (--wins N [--within GAMES] | --unbeaten N) [--current]
+//   [--matches [--until DATE] [--venue home|away]]
 import big { Nat }
 import cli
 import io
