@@ -1,9 +1,11 @@
 # Notes
 
 ## Open questions about the spec
-- **Is a row of nothing but commas a blank line?** A spreadsheet writes an empty row as `,,,,`. Here
-  it's a match with no date, so the file is refused with that line's number. The alternative is to
-  pass over it.
+- **May a shortened caption give the figure without the assumption?** The ticket's way of cutting would
+  allow "... looks unusual: about 1 in 20...", but rule 4 names the assumption wherever the league-wide
+  chance is given. The rule is kept, so a caption that doesn't fit whole stops at the wording, or sooner,
+  even if the figure would fit. To show the figure in less space, either rule 4 needs an exception for
+  captions, or the assumption needs shorter words.
 
 ## Rules that must always hold
 1. A rearrangement counts once, however many qualifying streaks it has, and none is missed.
@@ -19,6 +21,8 @@
 10. The odds and wording from matches are exactly those for the same games typed as letters.
 11. The games that "When" spans support the claim, and it says "still going" just when `--current`
     would accept it.
+12. A caption is one line, and never longer than WIDTH.
+13. Any wording or figure in a caption is the one that the report would give.
 
 ## Other rules
 - Unless the desk gives other thresholds, a league-wide chance below 1% is "remarkable" and one below
@@ -60,8 +64,8 @@
   first, and blank lines count toward the number.
 - A row ends at LF or CR LF, and a bare CR outside quotes is a mistake. Only the file's start may have
   a byte order mark.
-- Spaces of any kind are ignored around a value, and plain ones and tabs outside its quotes too. A line
-  with one empty value is blank.
+- Spaces of any kind are ignored around a value, and plain ones and tabs outside its quotes too. A row
+  whose values are all empty is a blank line, wherever it is and however many values it has.
 - A name may have a colon or start with `#`. One with only unseen characters is empty.
 - A score is plain digits, of any length. `07` is 7, and `+7` and `7.0` are mistakes.
 - A row repeats another if it has the same date, teams and scores, however they're written, and just
@@ -71,3 +75,9 @@
   So the caution can name a team that isn't in the table.
 - With `--venue`, "last games" and "games ago" are of that venue's games alone.
 - A file with no matches, or a team that no row names, is a mistake and not a refusal.
+
+### Captions
+- A name keeps its spacing. Several plain spaces in a row separate two words, and any other kind of
+  space is part of a word.
+- The dots replace just one colon or comma, and no other mark, so "St." is cut as "St....".
+- A caution is a line of its own on standard error, with no "streak:" before it.
