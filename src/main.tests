@@ -308,6 +308,43 @@ test "a name that may be misspelled gets a caution" with scenarios {
   })
 }
 
+test "a spreadsheet's empty rows are passed over" with scenarios {
+  rows = [
+    ",,,,",
+    "date,home_team,away_team,home_score,away_score",
+    "2026-08-01,Rovers,City,2,0",
+    ",,,,",
+    "2026-08-08,City,Rovers,0,1",
+    `"", ,`,
+    "2026-08-15,Rovers,City,0,3",
+    "2026-08-22,City,Rovers,,",
+    ",,,,,,",
+  ]
+  expected = """
+    Claim: 2 wins in a row for Rovers
+    Supported: their best is 2 wins in a row
+    When: 2026-08-01 to 2026-08-08, ended 1 game ago
+    Matches: 3 counted, 1 unplayed, 0 later
+
+    Team    W  D  L  Best  Chance     Qualifying  Rearrangements
+    Rovers  2  0  1     2  about 67%           2               3
+    City    1  0  2     1  zero                0               3
+
+    Rovers alone: about 67%
+      exactly 2/3
+    League-wide, assuming that teams are independent: about 67%
+      exactly 2/3
+    Thresholds for the league-wide chance: remarkable below 1%, unusual below 10%
+
+    For air: 2 wins in a row for Rovers could well be chance: if each team's results came in a random order, and assuming that teams are independent, the chance that some team in this 2-team league would do at least as well is about 67%.
+
+    """
+  with_tool(() => {
+    expect run_command("- Rovers --matches --wins 2", input: rows.join("\r\n") + "\r\n")
+      == CommandResult { stdout: expected }
+  })
+}
+
 test "a mistake in the matches" with scenarios {
   listed = """
     {headings}2026-02-14,Rovers,City,2,0
@@ -319,7 +356,7 @@ test "a mistake in the matches" with scenarios {
       == stopped(2, "line 4: '2026-02-29' is not a real date, written as YYYY-MM-DD")
     expect run_command("league Rovers --matches --wins 2")
       == stopped(2, "line 1: no column is called date")
-    expect run_command("- Rovers --matches --wins 2", input: each("", headings))
+    expect run_command("- Rovers --matches --wins 2", input: each("", headings, ",,,,\n"))
       == stopped(2, "the results have no teams")
   })
 }

@@ -145,7 +145,8 @@ fn read_rows(text: Str) -> (List<Row>, InvalidRow?) {
   }
 }
 
-fn is_blank(cells: [Text]) -> Bool { cells.size == 1 and unicode.trim(cells[0]).is_empty() }
+// A spreadsheet writes an empty row as nothing but commas.
+fn is_blank(cells: [Text]) -> Bool { cells.all(cell => unicode.trim(cell).is_empty()) }
 
 fn matches_in(rows: [Row]) -> List<Match> {
   claim if succeeds { are_matches_of(result, rows) }

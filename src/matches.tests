@@ -26,6 +26,21 @@ test "the columns' order and capitals, other columns, blank lines and spaces cha
   expect parse(text) == parse("{headings}{first_match}")
 }
 
+test "a row of empty values is blank, wherever it is and however many it has" {
+  blank = each(",", ",,,,", ",,,,,,,", `"", ," ",`, "\t,\u{a0},,,")
+  expect parse("\u{feff}{blank}\n{headings}{blank}\r\n{first_match}{blank}")
+    == parse("{headings}{first_match}")
+  expect parse(blank).is_empty()
+  expect mistake_in("{blank}\n{headings}{blank}\nx")
+    == "line 4: this has 1 value, but there are 5 columns"
+}
+
+test "a row with a value in any one column isn't blank" {
+  at = each(0..6)
+  row = "{",".repeat(at)}0{",".repeat(5 - at)}"
+  expect parse("note,{headings}{row}") fails InvalidRow { line_number: 2, mistake: :bad_date(_) }
+}
+
 test "a name may have a comma, a quote, a colon or a #, but can't send commands to the terminal" {
   matches = parse(
     "home_team,date,away_team,home_score,away_score\n#1: A\u{1b},2026-08-01,"
@@ -48,7 +63,7 @@ test "a mistake in a row is told with its line, even if the match is unplayed" {
     ("2026-08-08,Rovers,City,", "this has 4 values, but there are 5 columns"),
     ("2026-08-08,Rovers,City,1,0,", "this has 6 values, but there are 5 columns"),
     ("# Round 2", "this has 1 value, but there are 5 columns"),
-    (",,,,", "'' is not a real date, written as YYYY-MM-DD"),
+    (",Rovers,City,,", "'' is not a real date, written as YYYY-MM-DD"),
     ("2026-08-08, ,City,,", "a team has no name"),
     ("2026-08-08,Rovers,\u{200b},,", "a team has no name"),
     ("2026-08-08,Mill Lane,MILL\u{a0} LANE,,", "Mill Lane can't play itself"),
