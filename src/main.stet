@@ -1,11 +1,12 @@
 // streak FILE TEAM (--wins N [--within GAMES] | --unbeaten N) [--current]
-//   [--matches [--until DATE] [--venue home|away]]
+//   [--matches [--until DATE] [--venue home|away]] [--caption WIDTH]
 import big { Nat }
 import cli
 import io
 import system
 import time { Date }
 import ./assessment { Assessment }
+import ./caption { Width }
 import ./desk { Threshold, Thresholds }
 import ./feat { Feat, Games, is_current }
 import ./league { Team }
@@ -25,8 +26,9 @@ data Options {
   current: Bool,     // refuse the claim unless the team's latest games support it
   // read FILE as CSV, with the columns date, home_team, away_team, home_score and away_score
   matches: Bool,
-  until: Date?,   // with --matches, count only those on or before this day, as YYYY-MM-DD
-  venue: Venue?,  // with --matches, count only every team's home games, or its away games
+  until: Date?,     // with --matches, count only those on or before this day, as YYYY-MM-DD
+  venue: Venue?,    // with --matches, count only every team's home games, or its away games
+  caption: Width?,  // print one line of at most this many characters, in place of the report
   // say "remarkable" below this league-wide chance
   remarkable: Threshold = Threshold.whole_percent(1),
   // say "unusual" below this league-wide chance
@@ -47,6 +49,7 @@ Options is cli.Cli {
   unbeaten as "--unbeaten N",
   until as "--until DATE",
   venue as "--venue VENUE",
+  caption as "--caption WIDTH",
   remarkable as "--remarkable CHANCE",
   unusual as "--unusual CHANCE",
   memory as "--memory GB"
@@ -283,7 +286,11 @@ fn run(options: Options) {
   prove options.make_claim(assessed.subject.feat)
   prove assessed.thresholds.remarkable == options.remarkable
   prove assessed.thresholds.unusual == options.unusual
-  text = report.text(assessed, results.schedule)
+  text = match options.caption {
+    some(width) => "{caption.text(assessed, options.venue, width)}\n"
+    none => report.text(assessed, results.schedule)
+  }
+
   prove report.is_report_from(text, assessed, results.schedule)
   prove answers(assessed, options, results)
   io.write_stdout(text) catch e {
