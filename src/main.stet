@@ -287,7 +287,11 @@ fn run(options: Options) {
   prove assessed.thresholds.remarkable == options.remarkable
   prove assessed.thresholds.unusual == options.unusual
   text = match options.caption {
-    some(width) => "{caption.text(assessed, options.venue, width)}\n"
+    some(width) => {
+      caution = report.caution(teams, results.schedule)
+      if not caution.is_empty() { io.print_error(caution.trim_suffix("\n")) }
+      "{caption.text(assessed, options.venue, width)}\n"
+    }
     none => report.text(assessed, results.schedule)
   }
 

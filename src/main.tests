@@ -554,6 +554,30 @@ test "a line break in a name doesn't reach a caption" with scenarios {
   })
 }
 
+test "a caption's caution goes to standard error" with scenarios {
+  misspelled = """
+    {headings}2026-08-01,Rovers,City,2,0
+    2026-08-08,City,Rovres,1,0
+    2026-08-15,Rovers,City,1,0
+    """
+  with_tool(() => {
+    expect run_command(
+      "- Rovers --wins 6 --caption 100",
+      input: "Rovers: WWWWWWLLLLLLLLLLLLLL\nCity: LLWLLDLLWL\n",
+    )
+      == CommandResult {
+        stdout: "6 wins in a row for Rovers looks remarkable: about 1 in 2,500 league-wide, if teams are independent\n",
+        stderr: "Caution: the teams' wins, draws and losses don't match up. If a team or a game is missing, the league-wide chance may be too low.\n",
+      }
+
+    expect run_command("- Rovers --matches --wins 2 --caption 40", input: misspelled)
+      == CommandResult {
+        stdout: "2 wins in a row for Rovers...\n",
+        stderr: "Caution: few matches for Rovres. Check the spelling.\n",
+      }
+  })
+}
+
 test "--caption changes no refusal or mistake" with scenarios {
   (arguments, exit_code) = each(
     ("'Harbour Town' --wins 9", 1),
@@ -633,6 +657,20 @@ fn described(claimed: Claimed, number: Int) -> Text {
   }
 }
 
+// What a wide caption has to be, given the report that the same command printed without one.
+fn captioned_by_hand(report: Str) -> CommandResult {
+  (_, some(sentence)) = report.cut_text("For air: ") else panic("a report has a sentence for air")
+  (verdict, some(rest)) = sentence.cut(':') else panic("a colon follows the wording")
+  (_, some(figure)) = rest.trim_suffix(".\n").cut_text(" as well is ") else panic("it has a figure")
+  CommandResult {
+    stdout: "{verdict}: {figure} league-wide, if teams are independent\n",
+    stderr: report.lines()
+      .filter(line => line.starts_with("Caution"))
+      .map(line => "{line}\n")
+      .join(""),
+  }
+}
+
 fn exactly(cases: Int, total: Int) -> Text {
   divisor = cases.gcd(total)
   "  exactly {cases / divisor}/{total / divisor}"
@@ -672,10 +710,10 @@ test "the command agrees with going through every rearrangement" (
   }
 
   with_tool(() => {
-    ran = run_command(
-      "- t{before.size} {options} --remarkable {remarkable}% --unusual {unusual}/100",
-      input: input,
-    )
+    command = "- t{before.size} {options} --remarkable {remarkable}% --unusual {unusual}/100"
+    ran = run_command(command, input: input)
+    expect run_command("{command} --caption 200", input: input)
+      == if ran.exit_code == 0 { captioned_by_hand(ran.stdout) } else { ran }
     if own.size < games or not shows(seasons[before.size], claimed) {
       expect ran.exit_code == 1 and ran.stdout == ""
       return
@@ -834,6 +872,8 @@ test "matches give the report that the same games do as letters" (
       }
 
       expect ran == CommandResult { stdout: expected.join("") }
+      expect run_command("{command} --matches{choice} --caption 200", input: csv_of(listing))
+        == captioned_by_hand(ran.stdout)
 
       current = run_command("{command} --matches{choice} --current", input: csv_of(listing))
       if when.ends_with("still going") {

@@ -144,10 +144,7 @@ pub fn text(assessed: Assessment, source: Schedule?) -> Text {
   team = subject.teams[subject.claimant]
   thresholds = assessed.thresholds
   venue = source?.venue
-  (details, caution) = match source {
-    some(schedule) => (details_of(schedule, subject), spelling_caution(schedule))
-    none => ("", totals_caution(subject.teams))
-  }
+  details = if source is some(schedule) { details_of(schedule, subject) } else { "" }
 
   """
     Claim: {claim_in_words(subject.feat, venue)} for {team.name}
@@ -157,7 +154,7 @@ pub fn text(assessed: Assessment, source: Schedule?) -> Text {
     {team.name} alone: {odds(assessed.team_chances[subject.claimant])}
     League-wide, assuming that teams are independent: {odds(assessed.league_chance)}
     Thresholds for the league-wide chance: remarkable below {thresholds.remarkable}, unusual below {thresholds.unusual}
-    {caution}
+    {caution(subject.teams, source)}
     For air: {sentence_for_air(assessed, venue)}
 
     """
@@ -270,6 +267,11 @@ fn odds(exact: Chance) -> Text {
   claim are_odds_of(result, exact)
 
   "{rounding.round(exact).text()}\n  exactly {exact.in_lowest_terms().fraction()}"
+}
+
+// A whole line if the results look incomplete, and otherwise empty.
+pub fn caution(teams: [Team], source: Schedule?) -> Text {
+  if source is some(schedule) { spelling_caution(schedule) } else { totals_caution(teams) }
 }
 
 // This isn't a refusal, since teams may also have played outside their league.
