@@ -6,8 +6,60 @@ import ./schedule { Venue }
 
 pub type Width = Int where 40 <= it, "has to be 40 or more"
 
+// Whether this is the caption on the assessment, with the wording and figure of its sentence for
+// air.
+pub spec fn is_caption_on(line: [u8], assessed: Assessment, venue: Venue?, width: Width) -> Bool {
+  opaque
+
+  subject = assessed.subject
+  is_fitted(
+    line,
+    report.claim_in_words(subject.feat, venue).bytes
+      + " for ".bytes
+      + subject.teams[subject.claimant].name.bytes,
+    assessed.wording.phrase,
+    rounding.round(assessed.league_chance).in_words(),
+    width,
+  )
+}
+
+// Whether this is the whole caption if that fits, and otherwise as much before the figure as fits.
+spec fn is_fitted(line: [u8], opening: [u8], wording: [u8], figure: [u8], width: Width) -> Bool {
+  verdict = opening + " ".bytes + wording
+  whole = verdict + ": ".bytes + figure + " league-wide, if teams are independent".bytes
+  if whole.char_count() <= width { return line == whole }
+  if (verdict + "...".bytes).char_count() <= width { return line == verdict + "...".bytes }
+  is_shortened(line, opening, width)
+}
+
+// Whether this stops after one of the words, and would be too long if it stopped after a later one.
+spec fn is_shortened(line: [u8], words: [u8], width: Width) -> Bool {
+  any end in 0..=words.size {
+    ends_word(words, end)
+      and line == with_dots(words[..end])
+      and is_too_long_after(words, end, width)
+  }
+}
+
+spec fn is_too_long_after(words: [u8], end: Int, width: Width) -> Bool {
+  every later in end + 1..=words.size {
+    if ends_word(words, later) { with_dots(words[..later]).char_count() > width }
+  }
+}
+
+spec fn ends_word(words: [u8], end: Int) -> Bool {
+  0 < end <= words.size and words[end - 1] != ' ' and (end == words.size or words[end] == ' ')
+}
+
+spec fn with_dots(kept: [u8]) -> [u8] {
+  (if kept.last() is some(':' | ',') { kept[..kept.size - 1] } else { kept }) + "...".bytes
+}
+
 // The caption, without its line's end.
 pub fn text(assessed: Assessment, venue: Venue?, width: Width) -> Text {
+  claim is_caption_on(result, assessed, venue, width)
+  claim result.char_count() <= width
+
   subject = assessed.subject
   fit(
     "{report.claim_in_words(subject.feat, venue)} for {subject.teams[subject.claimant].name}",
@@ -18,6 +70,9 @@ pub fn text(assessed: Assessment, venue: Venue?, width: Width) -> Text {
 }
 
 fn fit(opening: Str, wording: Str, figure: Str, width: Width) -> Text {
+  claim is_fitted(result, opening, wording, figure, width)
+  claim result.char_count() <= width
+
   whole = "{opening} {wording}: {figure} league-wide, if teams are independent"
   if whole.char_count() <= width { return whole }
 
@@ -29,12 +84,18 @@ fn fit(opening: Str, wording: Str, figure: Str, width: Width) -> Text {
 
 // Keeps as many words as fit with dots after them.
 fn shorten(words: Str, width: Width) -> Text {
+  claim is_shortened(result, words, width)
+  claim result.char_count() <= width
+
   for last in reverse 0..words.size {
+    invariant is_too_long_after(words, last, width)
+
     end = last + 1
     if words[last] == ' ' or (end < words.size and words[end] != ' ') { continue }
 
     kept = if words[last] is ':' | ',' { words[..last] } else { words[..end] }
-    if kept.char_count() + 3 <= width { return "{kept}..." }
+    line = "{kept}..."
+    if line.char_count() <= width { return line }
   }
 
   panic("a caption opens with a number, which fits in any width")

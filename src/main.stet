@@ -208,14 +208,42 @@ spec fn answers(assessed: Assessment, options: Options, results: Results) -> Boo
     and assessed.thresholds.unusual == options.unusual
 }
 
+// Whether this is the report, or with --caption, a line that fits.
+spec fn is_output(
+  printed: [u8],
+  assessed: Assessment,
+  options: Options,
+  source: Schedule?,
+) -> Bool {
+  opaque
+
+  width = options.caption else return report.is_report_from(printed, assessed, source)
+  any line: Text {
+    printed == line.bytes + "\n".bytes
+      and caption.is_caption_on(line, assessed, options.venue, width)
+      and line.char_count() <= width
+  }
+}
+
+// Returns what goes to standard output. A caption has no room for a caution, so that's printed
+// here.
+fn present(assessed: Assessment, options: Options, source: Schedule?) -> Text {
+  proved require if source is some(schedule) { schedule.has_league(assessed.subject.teams) }
+  claim is_output(result, assessed, options, source)
+
+  width = options.caption else return report.text(assessed, source)
+  caution = report.caution(assessed.subject.teams, source)
+  if not caution.is_empty() { io.print_error(caution.trim_suffix("\n")) }
+  "{caption.text(assessed, options.venue, width)}\n"
+}
+
 fn run(options: Options) {
-  // Nothing is printed but a report on what was asked. So a claim that the results don't support
-  // gets no sentence for air.
+  // Nothing is printed but a report or a caption on what was asked. So a claim that the results
+  // don't support gets no sentence for air.
   claim before io.write_stdout(printed) {
     any read_league(_) returned results {
       any assessment.assess(_, _) returned answer {
-        answers(answer, options, results)
-          and report.is_report_from(printed, answer, results.schedule)
+        answers(answer, options, results) and is_output(printed, answer, options, results.schedule)
       }
     }
   }
@@ -286,16 +314,8 @@ fn run(options: Options) {
   prove options.make_claim(assessed.subject.feat)
   prove assessed.thresholds.remarkable == options.remarkable
   prove assessed.thresholds.unusual == options.unusual
-  text = match options.caption {
-    some(width) => {
-      caution = report.caution(teams, results.schedule)
-      if not caution.is_empty() { io.print_error(caution.trim_suffix("\n")) }
-      "{caption.text(assessed, options.venue, width)}\n"
-    }
-    none => report.text(assessed, results.schedule)
-  }
-
-  prove report.is_report_from(text, assessed, results.schedule)
+  text = present(assessed, options, results.schedule)
+  prove is_output(text, assessed, options, results.schedule)
   prove answers(assessed, options, results)
   io.write_stdout(text) catch e {
     fail Stop { trouble: :output_lost, message: "the report is incomplete: {e}" }

@@ -19,7 +19,8 @@ pub spec fn is_fit_for_air(sentence: [u8], assessed: Assessment) -> Bool {
     and sentence.contains(" for ".bytes + name.bytes + verdict(assessed.wording))
     and sentence.contains("assuming that teams are independent")
     and any figure: Rounded {
-      figure.is_fair_to(assessed.league_chance)
+      figure == rounding.round(assessed.league_chance)
+        and figure.is_fair_to(assessed.league_chance)
         and sentence.ends_with(
           "league would do at least as well is ".bytes + figure.in_words() + ".".bytes
         )
