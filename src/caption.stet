@@ -1,5 +1,6 @@
 // One line for on-screen graphics, where space is fixed.
 import ./assessment { Assessment }
+import ./league { has_no_controls }
 import ./report
 import ./rounding
 import ./schedule { Venue }
@@ -57,8 +58,9 @@ spec fn with_dots(kept: [u8]) -> [u8] {
 
 // The caption, without its line's end.
 pub fn text(assessed: Assessment, venue: Venue?, width: Width) -> Text {
+  proved require has_no_controls(assessed.subject.teams[assessed.subject.claimant].name)
   claim is_caption_on(result, assessed, venue, width)
-  claim result.char_count() <= width
+  claim result.char_count() <= width and has_no_controls(result)
 
   subject = assessed.subject
   fit(
@@ -72,6 +74,14 @@ pub fn text(assessed: Assessment, venue: Venue?, width: Width) -> Text {
 fn fit(opening: Str, wording: Str, figure: Str, width: Width) -> Text {
   claim is_fitted(result, opening, wording, figure, width)
   claim result.char_count() <= width
+  claim if has_no_controls(opening) and has_no_controls(wording) and has_no_controls(figure) {
+    has_no_controls(result)
+  }
+
+  // Viewers never see any of the figure without the assumption.
+  claim result.ends_with("if teams are independent")
+    or (result.ends_with("...")
+      and result.bytes[..result.size - 3].is_prefix_of(opening.bytes + " ".bytes + wording.bytes))
 
   whole = "{opening} {wording}: {figure} league-wide, if teams are independent"
   if whole.char_count() <= width { return whole }

@@ -227,7 +227,13 @@ fn parse_results(letters: [Char]) -> List<Outcome> {
   results
 }
 
+// Whether this has none of ASCII's control characters, which include LF and CR.
+pub spec fn has_no_controls(text: [u8]) -> Bool {
+  every byte in text { byte >= ' ' and byte != 127 }
+}
+
 pub fn printable_name(typed: Str) -> Text {
+  claim has_no_controls(result)
   claim result == unicode.trim(typed)
     or unicode.trim(typed).chars.remaining().any(letter => letter.is_unsafe_to_print())
 

@@ -139,6 +139,10 @@ fn read_league(options: Options) -> Results {
     }
   }
 
+  claim if succeeds {
+    every team in result.teams { league.has_no_controls(team.name) }
+  }
+
   claim if fails {
     (io.reader_or_stdin failed _)
       or (io.Reader.read_all failed _)
@@ -222,6 +226,7 @@ spec fn is_output(
     printed == line.bytes + "\n".bytes
       and caption.is_caption_on(line, assessed, options.venue, width)
       and line.char_count() <= width
+      and league.has_no_controls(line)
   }
 }
 
@@ -229,6 +234,7 @@ spec fn is_output(
 // here.
 fn present(assessed: Assessment, options: Options, source: Schedule?) -> Text {
   proved require if source is some(schedule) { schedule.has_league(assessed.subject.teams) }
+  proved require league.has_no_controls(assessed.subject.teams[assessed.subject.claimant].name)
   claim is_output(result, assessed, options, source)
 
   width = options.caption else return report.text(assessed, source)

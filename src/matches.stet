@@ -8,6 +8,7 @@ import ./league
 // A team's name as one row spells it. Two names are the same team if they have the same key.
 pub type Name { pub readonly spelling: Text, pub readonly key: Text }
   claim @key == league.key_of(@spelling)
+  claim league.has_no_controls(@spelling)
 
 pub fn Name.new(typed: Str) -> Name {
   spelling = league.printable_name(typed)

@@ -187,6 +187,7 @@ pub spec fn Schedule.has_league(self, teams: [Team]) -> Bool {
 // Returns the league, which is the teams that have a counted game.
 pub fn Schedule.teams(self) -> List<Team> {
   claim @has_league(result)
+  claim every team in result { league.has_no_controls(team.name) }
 
   @names_in_league().map(name => @team_of(name))
 }
