@@ -82,6 +82,11 @@ expect_text ' 47,676,051,944,753,991,679,791,265,762,660,190,300,171 '
 expect_text 'When: 2026-04-01 to 2026-08-02, still going'
 expect_text 'Matches: 1,650 counted, 0 unplayed, 780 later'
 
+# A spreadsheet may have a million rows, with all of those below the season empty.
+{ cat season.csv; awk 'BEGIN { for (i = 0; i < 1000000; i++) print ",,,," }'; } > sheet.csv
+"$PROGRAM" --matches sheet.csv T0 --wins 22 --caption 50 > out
+expect_text '22 wins in a row for T0 looks remarkable...'
+
 code=0
 "$PROGRAM" baseball T0 --wins 53 > out 2> err || code=$?
 [ "$code" = 1 ] && [ ! -s out ] || fail "expected a refusal and no report, but got code $code"
