@@ -98,6 +98,7 @@ fn shorten(words: Str, width: Width) -> Text {
   claim result.char_count() <= width
 
   for last in reverse 0..words.size {
+    // None of the longer cuts fits.
     invariant is_too_long_after(words, last, width)
 
     end = last + 1
