@@ -77,6 +77,7 @@
 - A file with no matches, or a team that no row names, is a mistake and not a refusal.
 
 ### Captions
+- WIDTH is read as the other options' numbers are, so one of 2^63 or more is out of range.
 - A name keeps its spacing. Several plain spaces in a row separate two words, and any other kind of
   space is part of a word.
 - The dots replace just one colon or comma, and no other mark, so "St." is cut as "St....".

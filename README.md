@@ -54,10 +54,10 @@ That estimate errs on the high side.
 
 | Exit code | Meaning |
 |-|-|
-| 0 | The report was printed. |
+| 0 | The report or the caption was printed. |
 | 1 | The claim is refused, since the results don't support it. |
 | 2 | There's a mistake on the command line or in the results. |
-| 3 | The report couldn't be written. |
+| 3 | The report or the caption couldn't be written. |
 | 4 | The window needs more memory than is allowed. |
 
 ## Working from a list of matches
@@ -67,7 +67,9 @@ With `--matches`, the file is CSV, quoted as spreadsheets write it:
 
 Its first row names the columns `date`, `home_team`, `away_team`, `home_score` and `away_score`, in any
 order and capitals. Other columns, blank lines and spaces around a value are ignored, and there are no
-comments. Dates are YYYY-MM-DD, and scores are whole numbers from 0. A match with both scores empty is
+comments. A row whose values are all empty, such as `,,,,`, is a blank line.
+
+Dates are YYYY-MM-DD, and scores are whole numbers from 0. A match with both scores empty is
 unplayed. Each team's games go by date, and by row within a day. The league is the teams with a counted
 game, ordered and spelled as the file first names them. A claim for a team with none is refused.
 
@@ -94,6 +96,21 @@ To tell a doubleheader's games apart, add a column such as a game number.
 many rows as the most frequent one: "Caution: few matches for Rovres. Check the spelling." This can't
 catch every misspelling. It misses one that's used often, or that's another team's name, so look over
 the table too.
+
+## A caption for the screen
+**`--caption WIDTH`** prints one line in place of the report, from letters or from matches. WIDTH is a
+whole number from 40, and counts characters (Unicode code points) without the line's end.
+
+    tmp/streak examples/league.txt "Harbour Town" --wins 8 --caption 120
+    8 wins in a row for Harbour Town looks unusual: about 1 in 20 league-wide, if teams are independent
+
+A caption that's too long loses words from its end, and "..." follows the last one kept, in place of a
+colon or comma. The wording counts as one word. **A shortened caption never has the figure,** since that
+isn't given without the assumption that follows it. So at any width from 49 to 98, that one is:
+
+    8 wins in a row for Harbour Town looks unusual...
+
+A caution goes to standard error, and the exit code is still 0.
 
 ## What's proved
 These hold for every answer that's given, at any size. They don't say that the command finishes, or
@@ -144,11 +161,19 @@ how soon.
 - A report from matches has the true three numbers, and a "When" line with the dates of the latest
   whole run or full window that has the feat. Those games support the claim by themselves. It says
   "still going" just when `--current` would accept the claim, and otherwise how many games ago it ended.
-- Apart from the help, nothing but one such report is written to standard output. Once the options
-  have been read, the exit code is 0 just when the report was written.
-- The command stops without a report only for a mistake in the options or the results, an unknown
+- Apart from the help, nothing but one such report, or with `--caption` one caption, is written to
+  standard output. Once the options have been read, the exit code is 0 just when that was written.
+- The command stops without either only for a mistake in the options or the results, an unknown
   team, a refused claim, a failed write or the check on memory. That check comes before the counting,
   and is given the whole league and the desk's limit.
+
+**Captions**
+- A caption is never longer than WIDTH. It has no LF, CR or other ASCII control character before its
+  line's end. That it has none of Unicode's other line breaks is only tested.
+- Any wording or figure in it is the one in the sentence for air, and is never cut in two. The figure
+  never appears without "if teams are independent".
+- A caption that fits is whole. A longer one keeps as many of the words before the figure as fit with
+  the dots.
 
 That a reduced fraction equals the counted one is checked on every call.
 
@@ -165,6 +190,7 @@ That a reduced fraction equals the counted one is checked on every call.
 ## What's only tested
 - The report's other words and its layout: how the claim and its venue are described, the lines for
   the best and the thresholds, the table's headings and that its rows are printed, and both cautions.
+- That a caption's caution reaches standard error, and that `--caption` changes no refusal's message.
 - For matches: that each mistake is refused, a repeated row included, and nothing else is; the line's
   number; which rows are blank and which heading names a column; and the teams' order and spelling.
 - That fractions are in lowest terms, and that "1 in N" has two digits.
@@ -175,5 +201,7 @@ That a reduced fraction equals the counted one is checked on every call.
   measured by hand, and nothing enforces it while the counting runs.
 
 The whole command is compared with a plain model on generated leagues. On generated lists of matches,
-its report is compared with the one for the same games typed as letters. The built program's counts for
-windows of 10 to 30 games, in seasons of 38 and 162, are compared with counts made by other methods.
+its report is compared with the one for the same games typed as letters. In both, the caption is
+compared with the report, and its shortening with a model that drops a word at a time. The built
+program's counts for windows of 10 to 30 games, in seasons of 38 and 162, are compared with counts made
+by other methods.
