@@ -113,20 +113,25 @@ isn't given without the assumption that follows it. So at any width from 49 to 9
 A caution goes to standard error, and the exit code is still 0.
 
 ## What's proved
-These hold for every answer that's given, at any size. They don't say that the command finishes, or
-how soon.
+These hold for every answer that's given, at any size. They don't say how soon the command finishes,
+or rule out a crash, such as from running out of memory.
+
+They all depend on which names are the same team, and that's only tested. It has a known bug: a tab or
+an unseen direction mark in a name makes it another team, which can split a season and let a false
+claim through. Such a name has `�` in the table. See REVIEWS.md.
 
 **Reading letters**
 - Every line that isn't blank or a comment becomes one team, in order, with all of its results in
   order. A line such as `#1 Duke: WWL`, or one that hides another behind a bare CR, is never passed
   over as a comment.
-- No name is counted twice. Which names are the same is only tested.
+- No name is counted twice.
 - The results are refused only if they can't be read, aren't UTF-8, have no teams, or have a line
   that's malformed or repeats a team.
 
 **Reading matches**
 - Unless the file is refused, every row below the headings that isn't blank becomes one match, with
-  the date, names and scores from the columns of those names. Which files are refused is only tested.
+  its date, teams and scores from the right columns. Which files are refused is only tested, and so is
+  catching a match that's entered twice.
 - Each match is just one of counted, unplayed or later.
 - The league is the teams that have a counted game, each once. A team's results are its counted games
   at the chosen venue, each once, by date and then by row, with the higher score winning.
@@ -139,33 +144,35 @@ how soon.
   is the file's, counted as `--until` and `--venue` say.
 
 **Counting**
-- For a streak, an unbeaten run or wins within a window of any length, each team's count is exactly
-  that of going through every order of its true wins, draws and losses, and counting once each order
-  that has the feat. Its total of rearrangements is exact too. A window's counts are packed side by
-  side in big numbers, and no overflow between them reaches a count that's used.
+- Each team's count is exact, for a streak, an unbeaten run or a window of any length. It's what you'd
+  get by going through every order of the team's true wins, draws and losses, and counting once each
+  order that has the feat. Its total of rearrangements is exact too.
 - A team's "best" is its longest run, or its most wins in any window.
-- A claim is refused just when the team's counted games don't have it, or are fewer than it speaks of,
-  or with `--current`, when its last games don't have it. A refused claim prints nothing on standard
-  output.
+- A claim is refused if the team's counted games don't have it, if there are fewer of them than it
+  speaks of, or if `--current` is given and the last games don't have it. No other claim is refused.
+  A refused claim prints nothing on standard output.
 - The league-wide chance is exactly the chance of at least one team, given each team's counts and
   independence. It's never below any one team's chance.
 
 **Reporting**
 - The wording is the one that the thresholds give the league-wide chance.
-- A rounded figure is never rarer than the exact chance. It's within one percentage point, or for "1
-  in N", the true N is less than a tenth larger. Only a certainty is rounded to 100%.
+- A rounded figure is never rarer than the exact chance. A percentage is within one point of it, and
+  for "1 in N", the true N is less than a tenth larger. Only a certainty is rounded to 100%.
 - The report ends with a sentence for air that has that wording, names the assumption of
   independence, and ends with such a figure for the league-wide chance.
 - The report gives the team's chance and the league's under their own labels, and the league's label
-  names the assumption. The row that's made for each team has its own totals, best, chance and counts.
-- A report from matches has the true three numbers, and a "When" line with the dates of the latest
-  whole run or full window that has the feat. Those games support the claim by themselves. It says
-  "still going" just when `--current` would accept the claim, and otherwise how many games ago it ended.
+  names the assumption.
+- The totals, best, chance and counts for the table are each team's own. Printing the table is only
+  tested.
+- A report from matches has the true numbers of counted, unplayed and later matches.
+- Its "When" line has the dates of the latest whole run or full window that has the feat, and those
+  games support the claim by themselves. It says "still going" just when `--current` would accept the
+  claim, and otherwise how many games ago it ended.
 - Apart from the help, nothing but one such report, or with `--caption` one caption, is written to
   standard output. Once the options have been read, the exit code is 0 just when that was written.
-- The command stops without either only for a mistake in the options or the results, an unknown
-  team, a refused claim, a failed write or the check on memory. That check comes before the counting,
-  and is given the whole league and the desk's limit.
+- Short of a crash, the command fails to answer only for a mistake in the options or the results, an
+  unknown team, a refused claim, a failed write or the check on memory. That check comes before the
+  counting. Whether it stops the right claims is only tested.
 
 **Captions**
 - A caption is never longer than WIDTH. It has no LF, CR or other ASCII control character before its
@@ -179,8 +186,7 @@ That a reduced fraction equals the counted one is checked on every call.
 
 ### Where the proofs stop
 - They start from the options as Stet's library read them, and from the file's bytes. They take its
-  word for big numbers, dates, where a line ends, and how CSV is split once it has dropped the spaces
-  around quotes.
+  word for big numbers, dates, where a line ends, and how CSV is read.
 - They rest on a few short definitions: `has_feat`, `is_current` and `is_latest` in src/feat.stet,
   `game_for` in src/schedule.stet, `orders` and `qualifying` in src/rearrangements.stet, and
   `joint_cases` and `joint_failures` in src/chance.stet. Tests compare the answers with plain models,
@@ -188,13 +194,15 @@ That a reduced fraction equals the counted one is checked on every call.
 - They say what the report has in it, and not that it has nothing else.
 
 ## What's only tested
-- The report's other words and its layout: how the claim and its venue are described, the lines for
-  the best and the thresholds, the table's headings and that its rows are printed, and both cautions.
+- How the claim and its venue are put in words, in the report and in a caption.
+- The report's other words and its layout: the lines for the best and the thresholds, the number of
+  teams in the sentence for air, the table's headings, and both cautions.
 - That a caption's caution reaches standard error, and that `--caption` changes no refusal's message.
 - For matches: that each mistake is refused, a repeated row included, and nothing else is; the line's
   number; which rows are blank and which heading names a column; and the teams' order and spelling.
 - That fractions are in lowest terms, and that "1 in N" has two digits.
-- That names are the same just when they differ only in capitals, spacing or unseen characters.
+- That names are the same just when they differ only in capitals, spacing or unseen characters. The
+  test leaves out tabs, line breaks and direction marks, for which it's false today.
 - The names and defaults of the options, the messages for refusals and mistakes, and which exit code
   each failure gets.
 - The estimate of memory, and how it's compared with the limit. It's tested against peaks that were
