@@ -63,3 +63,55 @@ These follow README.md or NOTES.md, so they aren't counted as bugs, but each cou
    among 100 teams. `--wins 7` on 220,000 among 30 teams was stopped after 7 minutes.
 8. **Ranked teams can vanish.** `# 1 Duke: WWL` and `# 2 UNC: LLW` are comments. If the teams that are
    left still balance, there's no caution.
+
+## 2027-01-07, a second review, at 4f77fca
+This looked where the review above didn't, in the same code. It found one small bug. The bug above is
+still open, and it's the more serious one.
+
+### What was tried
+- 20,000 CSV files against a separate reader, with mixed quoting, spaces, line ends, byte order marks,
+  empty rows and values of several lines. All agreed on whether there's a mistake and on its line, and
+  the reports agreed on the numbers of matches and on whether to caution.
+- Names with each character that has capitals or an accent, and each kind of space, control and format
+  character. Capitals and accents follow NOTES.md. The bug above also covers U+0085, U+2028 and U+2029
+  between words, and any control character that isn't a space, such as NUL.
+- Odd forms of numbers, thresholds and dates on the command line, repeated options, and teams that look
+  like options.
+- A terminal, a named pipe, non-blocking pipes, a writer and a reader that stall for two minutes, and
+  signals during the reading and the counting. No output was lost or partial, and each signal ended it.
+- The heaviest windows that 4 GB allows, in seasons of 38, 82 and 162 games. They took at most 27 seconds
+  and 3 GB, and each was below its estimate. A list of 48,000 matches among 330 teams took 2 to 3 seconds.
+
+### Bug (small): in letters, a line with no visible name counts as a team
+The third line's name is just a zero-width space, U+200B:
+
+    printf '%b\n' 'Rovers: WWLL' 'City: LLWW' '\0342\0200\0213: WWLL' |
+      tmp/main - Rovers --wins 2 --caption 120
+
+**The right answer** is "line 3: there is no team before the colon", with exit code 2. That's what
+`: WWLL` gets, and NOTES.md says that unseen characters make no difference to a name. In a list of
+matches, the same name is a mistake.
+
+**The program** exits with 0 and no caution, and gives "about 88%" for a league of three. The two named
+teams alone give about 75%. With `''` as TEAM, it prints a caption for the team with no name.
+
+### For the owner to decide
+These also follow SPEC.md, README.md or NOTES.md. In 9 to 12, a false claim is accepted with no caution.
+
+9. **A stray quote in two rows swallows the matches between them.** Type `"` as a ditto mark in a last
+   column, such as the ground, in the second and third rows of W W L W. CSV reads those rows as one, so
+   the loss is gone: "3 wins in a row", "still going" and "3 counted, 0 unplayed, 0 later".
+10. **A file that's newest first reverses each doubleheader,** even with the game number that README.md
+    suggests, since a day's games go by row. Rovers went L, then W and L on one day, then W, and
+    `--wins 2 --current` was accepted.
+11. **Names that differ only in a look-alike mark are two teams,** as with `St Mary's` and `St Mary’s`,
+    or a plain and a non-breaking hyphen. With one apostrophe on its wins and the other on its losses, a
+    team that went W L W L gets "2 wins in a row". The table is little help, since they look the same.
+12. **Future matches that are listed as 0-0 count as draws.** One win and two such rows, dated May 2027,
+    gave "3 games unbeaten", "still going".
+13. **A perfect record always "could well be chance".** 20 wins in 20 games has just one rearrangement, so
+    its chance is 100%. An unbeaten season is the same. Nothing says that the method can't judge these.
+14. **`--until` can say "still going" of a run that the file shows has ended.** The report doesn't give
+    that day, and only "1 later" hints at it.
+15. **An unplayed `TBD` against `TBD` stops the whole file,** with "TBD can't play itself". A list of
+    fixtures may have such rows for its playoffs.
