@@ -86,13 +86,13 @@ test "files that are joined are read as they would be apart" {
   expect parse(east + west) == parse(east) + parse(west)
 }
 
-// Every character that prints as a space or as nothing.
+// Every character that's a space, a control character or can't be seen.
 fn unseen_letters() -> List<Char> {
   var letters = List<Char>()
   for code in 0..=0x10ffff {
     letter = Char.of(u32(code)) else continue
     is_unseen = letter.is_space() or unicode.is_default_ignorable(letter)
-    if is_unseen and not letter.is_unsafe_to_print() { letters.push(letter) }
+    if is_unseen or unicode.category(letter).label == "Cc" { letters.push(letter) }
   }
 
   letters
@@ -102,8 +102,13 @@ test "names that read the same are one team" {
   for unseen in unseen_letters() {
     inside = if unseen.is_space() { "Mill{unseen}Lane" } else { "Mi{unseen}ll Lane" }
     for name in [inside, "Mill {unseen} Lane", "{unseen} Mill Lane {unseen}"] {
-      expect find(parse("MillLane: D\n{name}: W"), "Mill Lane") == 1
       expect find(parse("MillLane: D\nMill Lane: W"), name) == 1
+      if "\n\u{b}\u{c}\r\u{85}\u{2028}\u{2029}".char_list().has(unseen) {
+        expect parse("{name}: W") fails InvalidLine { .. }
+        continue
+      }
+
+      expect find(parse("MillLane: D\n{name}: W"), "Mill Lane") == 1
       expect parse("{name}: W\nMill Lane: W") fails InvalidLine { mistake: :repeated_team(_), .. }
     }
   }
