@@ -23,6 +23,7 @@
     would accept it.
 12. A caption is one line, and never longer than WIDTH.
 13. Any wording or figure in a caption is the one that the report would give.
+14. Names that differ only in capitals, spacing or unseen characters are one team.
 
 ## Other rules
 - Unless the desk gives other thresholds, a league-wide chance below 1% is "remarkable" and one below
@@ -44,8 +45,10 @@
   above `--unusual`.
 - A chance of 1 in 10 or less is said as "1 in N", with N rounded down to two digits. A larger one is
   a percentage, rounded up.
-- A team is named in full. Capitals, the kind and number of spaces between words, and unseen
-  characters make no difference. But accents do, and Turkish İ and ı aren't paired with i and I.
+- A team is named in full. Accents make a difference, and Turkish İ and ı aren't paired with i and I.
+- A line break is LF, CR LF, CR, a vertical tab, a form feed, U+0085, U+2028 or U+2029. So CR LF in a
+  name is printed as one space.
+- A printed name keeps the unseen characters that aren't controls or direction marks, such as U+200B.
 
 ### Letters
 - A line ends at LF or CR LF. One with another kind of line break inside it, such as a bare CR, is a

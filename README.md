@@ -60,6 +60,15 @@ That estimate errs on the high side.
 | 3 | The report or the caption couldn't be written. |
 | 4 | The window needs more memory than is allowed. |
 
+## Which names are one team
+In the results and on the command line, capitals, the kind and number of spaces between words, and
+unseen characters make no difference to a name. A tab or a line break inside one is a space, though in
+letters a line break inside a line is a mistake. Direction marks and all other control characters are
+ignored.
+
+A name is printed as the file first spells it, but without those, with a plain space for each tab or
+line break, and with no space at either end.
+
 ## Working from a list of matches
 With `--matches`, the file is CSV, quoted as spreadsheets write it:
 
@@ -116,9 +125,7 @@ A caution goes to standard error, and the exit code is still 0.
 These hold for every answer that's given, at any size. They don't say how soon the command finishes,
 or rule out a crash, such as from running out of memory.
 
-They all depend on which names are the same team, and that's only tested. It has a known bug: a tab or
-an unseen direction mark in a name makes it another team, which can split a season and let a false
-claim through. Such a name has `�` in the table. See REVIEWS.md.
+They all depend on which names are the same team, and that's only tested.
 
 **Reading letters**
 - Every line that isn't blank or a comment becomes one team, in order, with all of its results in
@@ -201,8 +208,8 @@ That a reduced fraction equals the counted one is checked on every call.
 - For matches: that each mistake is refused, a repeated row included, and nothing else is; the line's
   number; which rows are blank and which heading names a column; and the teams' order and spelling.
 - That fractions are in lowest terms, and that "1 in N" has two digits.
-- That names are the same just when they differ only in capitals, spacing or unseen characters. The
-  test leaves out tabs, line breaks and direction marks, for which it's false today.
+- That names are the same just when they differ only in capitals, spacing or unseen characters, and how
+  a name is printed.
 - The names and defaults of the options, the messages for refusals and mistakes, and which exit code
   each failure gets.
 - The estimate of memory, and how it's compared with the limit. It's tested against peaks that were

@@ -98,7 +98,7 @@ spec fn is_allowed(letter: Char) -> Bool {
 pub spec fn is_well_formed(line: Str) -> Bool {
   (before, some(after)) = line.cut(':') else return false
   letters = after.chars.remaining()
-  unicode.trim(before).size > 0
+  printable_name(before).size > 0
     and line[0] != '#'
     and not has_line_break(line)
     and spelled(letters).size > 0
@@ -237,10 +237,27 @@ pub fn printable_name(typed: Str) -> Text {
   claim result == unicode.trim(typed)
     or unicode.trim(typed).chars.remaining().any(letter => letter.is_unsafe_to_print())
 
-  printf.replace_control_chars(unicode.trim(typed))
+  var name: Text = unicode.trim(typed)
+  if name.chars.any(letter => letter.is_unsafe_to_print()) {
+    letters = name.replace("\r\n", "\n").char_list().filter_map(letter => printed_as(letter))
+    name = unicode.trim(Text.from_chars(letters))
+  }
+
+  // The code points that stand for bytes which aren't UTF-8 are still unsafe to print.
+  printf.replace_control_chars(name)
 }
 
-// Names that read the same have the same key, whatever their capitals, spacing and unseen
+// A tab or a line break is a space, and other control characters and direction marks are left out.
+fn printed_as(letter: Char) -> Char? {
+  match letter {
+    '\t'..='\r' | '\u{85}' | '\u{2028}' | '\u{2029}' => ' '
+    '\u{0}'..='\u{1f}' | '\u{7f}'..='\u{9f}' => none
+    '\u{61c}' | '\u{200e}' | '\u{200f}' | '\u{202a}'..='\u{202e}' | '\u{2066}'..='\u{2069}' => none
+    else => letter
+  }
+}
+
+// Printable names that read the same have the same key, whatever their capitals, spacing and unseen
 // characters.
 pub fn key_of(name: Str) -> Text {
   seen =

@@ -57,7 +57,7 @@ test "a team is not lost in a comment or a name that ends at a bare CR" {
 }
 
 test "a name can't send commands to the terminal" {
-  expect parse("A\u{1b}[2J: W")[0].name == "A\u{fffd}[2J"
+  expect parse("A\u{1b}[2J: W")[0].name == "A[2J"
 }
 
 test "a team is found by its whole name, in any case" {

@@ -183,7 +183,7 @@ fn missing_team(results: Results, asked: Str, claimed: Feat) -> Stop {
 }
 
 fn unknown_team(asked: Str, names: [Text]) -> Stop {
-  bad_input("no team is called {asked}. The teams are {names.join(", ")}")
+  bad_input("no team is called {league.printable_name(asked)}. The teams are {names.join(", ")}")
 }
 
 // A long window can need more memory than any machine has. With a minute to check, the desk is

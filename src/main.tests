@@ -606,12 +606,11 @@ test "a caption from matches names the venue, and may stop inside a name" with s
 
 test "a line break in a name doesn't reach a caption" with scenarios {
   name = "Mill{each("\n", "\r\n", "\r", "\u{b}", "\u{c}", "\u{85}", "\u{2028}", "\u{2029}")}Lane"
-  shown = "Mill{"\u{fffd}".repeat(name.char_count() - 8)}Lane"
   with_tool(() => {
     expect run_command(
-      "- '{shown}' --matches --wins 1 --caption 40",
+      "- 'Mill Lane' --matches --wins 1 --caption 40",
       input: "{headings}2026-08-01,\"{name}\",City,1,0\n",
-    ) == CommandResult { stdout: "1 win in a row for {shown}...\n" }
+    ) == CommandResult { stdout: "1 win in a row for Mill Lane...\n" }
   })
 }
 

@@ -46,7 +46,7 @@ test "a name may have a comma, a quote, a colon or a #, but can't send commands 
     "home_team,date,away_team,home_score,away_score\n#1: A\u{1b},2026-08-01,"
       + `"Hove, ""Gulls""",,`
   )
-  expect matches[0].home.spelling == "#1: A\u{fffd}"
+  expect matches[0].home.spelling == "#1: A"
   expect matches[0].away.spelling == `Hove, "Gulls"`
 }
 
