@@ -552,6 +552,54 @@ test "names are matched and printed without their control characters" with scena
   })
 }
 
+test "a curly apostrophe on the row that a team lost doesn't give it a streak" with scenarios {
+  listed = """
+    {headings}2026-08-01,St Mary's,City,1,0
+    2026-08-08,St Mary’s,City,0,1
+    2026-08-15,St Mary's,City,1,0
+    """
+  with_tool(() => {
+    expect run_command("- \"St Mary's\" --matches --wins 2", input: listed) == stopped(
+      1,
+      "refused: the results don't show 2 wins in a row for St Mary's: their best is 1 win in a row",
+    )
+  })
+}
+
+test "a name with any apostrophe or hyphen is printed as it's first spelled" with scenarios {
+  listed = """
+    {headings}2026-08-01,St Mary\u{2019}s,Hay-on-Wye,1,0
+    2026-08-08,Hay\u{2011}on\u{2011}Wye,St Mary's,2,0
+    2026-08-15,St Mary\u{2bc}s,Hay\u{2013}on\u{2013}Wye,1,0
+    2026-08-22,Hay-on-Wye,St Mary\u{2018}s,0,1
+    2026-08-29,St Mary's,Hay\u{2212}on\u{2010}Wye,0,1
+
+    """
+  expected = """
+    Claim: 2 wins in a row for St Mary’s
+    Supported: their best is 2 wins in a row
+    When: 2026-08-15 to 2026-08-22, ended 1 game ago
+    Matches: 5 counted, 0 unplayed, 0 later
+
+    Team        W  D  L  Best  Chance     Qualifying  Rearrangements
+    St Mary’s   3  0  2     2  about 90%           9              10
+    Hay-on-Wye  2  0  3     1  about 40%           4              10
+
+    St Mary’s alone: about 90%
+      exactly 9/10
+    League-wide, assuming that teams are independent: about 94%
+      exactly 47/50
+    Thresholds for the league-wide chance: remarkable below 1%, unusual below 10%
+
+    For air: 2 wins in a row for St Mary’s could well be chance: if each team's results came in a random order, and assuming that teams are independent, the chance that some team in this 2-team league would do at least as well is about 94%.
+
+    """
+  with_tool(() => {
+    expect run_command("- \"St Mary's\" --matches --wins 2", input: listed)
+      == CommandResult { stdout: expected }
+  })
+}
+
 // ## Captions
 const six_teams = """
   Harbour Town: WWLWWWWWWWWLWLLLLDWL
