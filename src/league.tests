@@ -114,6 +114,27 @@ test "names that read the same are one team" {
   }
 }
 
+// Returns the code point of each character that can take the mark's place in a team's name.
+fn stand_ins_for(mark: Char) -> List<Int> {
+  teams = parse("A{mark}B: W")
+  var codes = List<Int>()
+  for code in 0..=0xffff {
+    letter = Char.of(u32(code)) else continue
+    if find(teams, "A{letter}B") is not none { codes.push(code) }
+  }
+
+  codes
+}
+
+test "just the listed marks are an apostrophe or a hyphen, and other look-alikes differ" {
+  expect stand_ins_for('\'') == [0x27, 0x2bb, 0x2bc, 0x2018, 0x2019]
+  expect stand_ins_for('-') == [0x2d, 0x2010, 0x2011, 0x2012, 0x2013, 0x2014, 0x2015, 0x2212]
+}
+
+test "a letter whose capital has an apostrophe still matches it" {
+  expect find(parse("\u{149} Span: W"), unicode.upper("\u{149} Span")) == 0
+}
+
 test "results are read in order, and add up to the totals" (first: Outcome, rest: List<Outcome>) {
   results = [first] + rest
   letters = results.map(outcome => outcome.name[..1]).join("")

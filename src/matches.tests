@@ -136,6 +136,8 @@ table Piece        | typed: Str | printed: Str | compared: Str {
   high_control     | "\u{9b}"   | ""           | ""
   direction_mark   | "\u{202e}" | ""           | ""
   zero_width_space | "\u{200b}" | "\u{200b}"   | ""
+  curly_apostrophe | "\u{2019}" | "\u{2019}"   | "'"
+  en_dash          | "\u{2013}" | "\u{2013}"   | "-"
 }
 
 test "a name is printed and compared as its characters say, in any mix" (pieces: List<Piece>) {
