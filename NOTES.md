@@ -23,7 +23,8 @@
     would accept it.
 12. A caption is one line, and never longer than WIDTH.
 13. Any wording or figure in a caption is the one that the report would give.
-14. Names that differ only in capitals, spacing or unseen characters are one team.
+14. Names that differ only in capitals, spacing, unseen characters, or the apostrophes and hyphens that
+    README.md lists are one team.
 
 ## Other rules
 - Unless the desk gives other thresholds, a league-wide chance below 1% is "remarkable" and one below

@@ -66,8 +66,12 @@ unseen characters make no difference to a name. A tab or a line break inside one
 letters a line break inside a line is a mistake. Direction marks and all other control characters are
 ignored.
 
-A name is printed as the file first spells it, but without those, with a plain space for each tab or
-line break, and with no space at either end.
+U+2018, U+2019, U+02BB and U+02BC are the plain apostrophe, and U+2010 to U+2015 and U+2212 are the
+plain hyphen. So `St Mary’s` is `St Mary's`. **Other look-alikes stay different,** such as `´` for an
+apostrophe or a Cyrillic `о` for an `o`, and split a team as a misspelling does.
+
+A name is printed as the file first spells it, but without direction marks or control characters, with
+a plain space for each tab or line break, and with no space at either end.
 
 ## Working from a list of matches
 With `--matches`, the file is CSV, quoted as spreadsheets write it:
@@ -208,8 +212,8 @@ That a reduced fraction equals the counted one is checked on every call.
 - For matches: that each mistake is refused, a repeated row included, and nothing else is; the line's
   number; which rows are blank and which heading names a column; and the teams' order and spelling.
 - That fractions are in lowest terms, and that "1 in N" has two digits.
-- That names are the same just when they differ only in capitals, spacing or unseen characters, and how
-  a name is printed.
+- That names are the same just when they differ only in capitals, spacing, unseen characters or
+  the listed apostrophes and hyphens, and how a name is printed.
 - The names and defaults of the options, the messages for refusals and mistakes, and which exit code
   each failure gets.
 - The estimate of memory, and how it's compared with the limit. It's tested against peaks that were

@@ -257,12 +257,23 @@ fn printed_as(letter: Char) -> Char? {
   }
 }
 
-// Printable names that read the same have the same key, whatever their capitals, spacing and unseen
-// characters.
+// Printable names that read the same have the same key, whatever their capitals, spacing, unseen
+// characters and kinds of apostrophe and hyphen.
 pub fn key_of(name: Str) -> Text {
   seen =
     Text.from_chars(name.char_list().filter(letter => not unicode.is_default_ignorable(letter)))
-  unicode.name_key(unicode.words(seen).join(" "))
+  folded = unicode.name_key(unicode.words(seen).join(" "))
+
+  // The marks come last, since folding U+0149 gives an apostrophe.
+  Text.from_chars(folded.char_list().map(letter => compared_as(letter)))
+}
+
+fn compared_as(letter: Char) -> Char {
+  match letter {
+    '\u{2018}' | '\u{2019}' | '\u{2bb}' | '\u{2bc}' => '\''
+    '\u{2010}'..='\u{2015}' | '\u{2212}' => '-'
+    else => letter
+  }
 }
 
 pub spec fn Team.is_called(self, name: Str) -> Bool {
