@@ -361,6 +361,23 @@ test "a mistake in the matches" with scenarios {
   })
 }
 
+test "ditto marks don't swallow the match between them" with scenarios {
+  listed = """
+    date,home_team,away_team,home_score,away_score,ground
+    2026-08-01,Rovers,City,1,0,Park
+    2026-08-08,Rovers,City,1,0,"
+    2026-08-15,Rovers,City,0,1,"
+    2026-08-22,Rovers,City,1,0,Park
+
+    """
+  with_tool(() => {
+    expect run_command("- Rovers --matches --wins 3 --current", input: listed) == stopped(
+      2,
+      "line 3: a quote may be stray, since what's quoted has a line break and a whole row's commas",
+    )
+  })
+}
+
 test "a team with no counted game is refused, and one that no row names is a mistake"
     with scenarios {
   listed = "{headings}2026-08-01,Rovers,City,{each("1,0", ",")}\n2026-08-08,Town,City,,\n"
