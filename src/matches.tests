@@ -102,6 +102,44 @@ test "the lines inside a value are counted, and the first mistake is the one tha
   }
 }
 
+const stray = "a quote may be stray, since what's quoted has a line break and a whole row's commas"
+
+// The headings and three matches, with a note in each of the columns before and after.
+fn sheet(before: Size, after: Size) -> List<List<Text>> {
+  lines = headings.lines() + ["2026-08-01,A,B,1,0", "2026-08-08,B,A,1,0", "2026-08-15,A,B,,"]
+  lines.map(
+    line => "{"note,".repeat(before)}{line}{",note".repeat(after)}".split(',').map(cell => "{cell}")
+  )
+}
+
+test "ditto marks in any rows of any column are told by the first of those rows" {
+  (ditto, ending) = (each("\"", " \"\t"), each("\n", "\r\n", "\n\n"))
+  plain = sheet(each(0, 1), each(0, 2))
+  for column in 0..plain[0].size {
+    for marked in 0..16 {
+      dittoed = [0, 1, 2, 3].filter(row => ((marked >> row) & 1) == 1)
+      if dittoed.size < 2 { continue }
+
+      var rows = copy plain
+      for row in dittoed { rows[row][column] = ditto }
+      expect mistake_in(rows.map(cells => cells.join(",")).join(ending))
+        == "line {1 + dittoed[0] * ending.count("\n")}: {stray}"
+    }
+  }
+}
+
+test "a value in any row is a mistake just if it has a line break and a row's commas" {
+  gap = each(" ", "\t", "\n", "\r\n", "\r", "\u{b}", "\u{c}", "\u{85}", "\u{2028}", "\u{2029}")
+  (notes, row) = (each(1, 3), each(0..4))
+  for commas in 0..10 {
+    var rows = sheet(0, notes)
+    rows[row][5] = "\"rain{gap}and{", sun".repeat(commas)}\""
+    is_stray = gap != " " and gap != "\t" and commas >= 4 + notes
+    expect mistake_in(rows.map(cells => cells.join(",")).join("\n"))
+      == if is_stray { "line {row + 1}: {stray}" } else { "none" }
+  }
+}
+
 test "a played row can't repeat an earlier one, however it's written" {
   again = each("1,{first_match}", " 1 ,2026-08-01,\"ROVERS\", ci\u{200b}ty ,02,0")
   expect mistake_in("game,{headings}1,{first_match}2,{first_match}{again}")
