@@ -25,6 +25,7 @@
 13. Any wording or figure in a caption is the one that the report would give.
 14. Names that differ only in capitals, spacing, unseen characters, or the apostrophes and hyphens that
     README.md lists are one team.
+15. Ditto marks in a column never make a match vanish.
 
 ## Other rules
 - Unless the desk gives other thresholds, a league-wide chance below 1% is "remarkable" and one below

@@ -184,7 +184,7 @@ fn is_comment(line: Str) -> Bool {
   (rest.get(0) is some(' ' | '\t' | '#') or not line.has(':')) and is_one_line(line)
 }
 
-fn is_one_line(line: Str) -> Bool {
+pub fn is_one_line(line: Str) -> Bool {
   claim result == not has_line_break(line)
 
   line.char_list().all(letter => letter is not '\u{b}'..='\r' | '\u{85}' | '\u{2028}' | '\u{2029}')

@@ -22,6 +22,7 @@ pub data Match { date: Date, home: Name, away: Name, score: Score? } where home.
 
 pub type Mistake =
   | broken_quoting(csv.ParseError)
+  | stray_quote
   | missing_column(Text)
   | repeated_column(Text)
   | wrong_length(values: Size, columns: Size)
@@ -37,6 +38,8 @@ pub data InvalidRow { line_number: Size, mistake: Mistake }
 pub fn InvalidRow.message(self) -> Text {
   explanation = match @mistake {
     :broken_quoting(e) => if e.line == @line_number { "{e.kind.message()}" } else { "{e}" }
+    :stray_quote =>
+      "a quote may be stray, since what's quoted has a line break and a whole row's commas"
     :missing_column(name) => "no column is called {name}"
     :repeated_column(name) => "more than one column is called {name}"
     :wrong_length(values, columns) =>
@@ -149,10 +152,22 @@ fn read_rows(text: Str) -> (List<Row>, InvalidRow?) {
 // A spreadsheet writes an empty row as nothing but commas.
 fn is_blank(cells: [Text]) -> Bool { cells.all(cell => unicode.trim(cell).is_empty()) }
 
+// CSV reads all that lies between two ditto marks as one quoted value, which would hide a match.
+fn Row.check_quotes(self, columns: Size) {
+  if @cells.any(cell => could_hide_row(cell, columns)) {
+    fail InvalidRow { line_number: @line_number, mistake: :stray_quote }
+  }
+}
+
+fn could_hide_row(value: Str, columns: Size) -> Bool {
+  value.count(",") >= columns - 1 and (value.has('\n') or not league.is_one_line(value))
+}
+
 fn matches_in(rows: [Row]) -> List<Match> {
   claim if succeeds { are_matches_of(result, rows) }
 
   headings = rows.first() else return []
+  headings.check_quotes(headings.cells.size)
   columns = find_columns(headings.cells) catch mistake {
     fail InvalidRow { line_number: headings.line_number, mistake }
   }
@@ -161,6 +176,7 @@ fn matches_in(rows: [Row]) -> List<Match> {
   for at, row in rows[1..] {
     invariant matches.size == at
 
+    row.check_quotes(columns.count)
     line_number = row.line_number
     fixture = columns.parse_match(row.cells) catch mistake {
       fail InvalidRow { line_number, mistake }
