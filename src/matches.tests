@@ -128,6 +128,17 @@ test "ditto marks in any rows of any column are told by the first of those rows"
   }
 }
 
+test "ditto marks in three columns side by side don't swallow a match" {
+  listed = """
+    date,home_team,away_team,home_score,away_score,ground,referee,cup
+    2026-08-01,Rovers,City,1,0,Park,Ames,League
+    2026-08-08,Rovers,City,1,0,",","
+    2026-08-15,Rovers,City,0,1,",","
+    2026-08-22,Rovers,City,1,0,Park,Ames,League
+    """
+  expect mistake_in(listed) == "line 3: {stray}"
+}
+
 test "a value in any row is a mistake just if it has a line break and a row's commas" {
   gap = each(" ", "\t", "\n", "\r\n", "\r", "\u{b}", "\u{c}", "\u{85}", "\u{2028}", "\u{2029}")
   (notes, row) = (each(1, 3), each(0..4))
