@@ -139,6 +139,27 @@ test "ditto marks in three columns side by side don't swallow a match" {
   expect mistake_in(listed) == "line 3: {stray}"
 }
 
+test "however ditto marks are spread over the notes, no match vanishes" {
+  (ditto, ending) = each(("\"", "\n"), (" \" ", "\r\n"))
+  (before, after) = each((0, 4), (4, 0), (1, 3))
+  plain = sheet(before, after)
+  notes = List.filled_by(4, at => if at < before { at } else { at + 5 })
+  for marked in 0..(1 << 12) {
+    var rows = copy plain
+    for at in 0..12 {
+      if ((marked >> at) & 1) == 1 { rows[1 + at / 4][notes[at % 4]] = ditto }
+    }
+
+    matches = parse(rows.map(cells => cells.join(",")).join(ending)) catch _ { continue }
+    expect matches.size == 3
+  }
+}
+
+test "the commas and line breaks of ordinary notes aren't added together" {
+  note = each("a, b, c, d, e\nf", "\na, b, c, d, e", "a, b, c, d, e,\n", ",,,,,,,")
+  expect parse("a,b,{headings}\"{note}\",\"{note}\",{first_match}").size == 1
+}
+
 test "a value in any row is a mistake just if it has a line break and a row's commas" {
   gap = each(" ", "\t", "\n", "\r\n", "\r", "\u{b}", "\u{c}", "\u{85}", "\u{2028}", "\u{2029}")
   (notes, row) = (each(1, 3), each(0..4))
