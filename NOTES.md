@@ -1,6 +1,11 @@
 # Notes
 
 ## Open questions about the spec
+- **Should ditto marks in several columns be refused too?** The ticket's rule looks at one quoted value,
+  and reads the others as before. But two rows that end in `",","` lose a match with no one value having
+  enough commas, against rule 9. That rule is kept: a row's values that start and end with a comma or a
+  line break count as one. The cost is that real notes of that shape are refused, if together they have
+  a line break and a row's commas.
 - **May a shortened caption give the figure without the assumption?** The ticket's way of cutting would
   allow "... looks unusual: about 1 in 20...", but rule 4 names the assumption wherever the league-wide
   chance is given. The rule is kept, so a caption that doesn't fit whole stops at the wording, or sooner,
@@ -25,7 +30,7 @@
 13. Any wording or figure in a caption is the one that the report would give.
 14. Names that differ only in capitals, spacing, unseen characters, or the apostrophes and hyphens that
     README.md lists are one team.
-15. Ditto marks in a column never make a match vanish.
+15. Ditto marks, in one column or several, never make a match vanish.
 
 ## Other rules
 - Unless the desk gives other thresholds, a league-wide chance below 1% is "remarkable" and one below

@@ -108,7 +108,8 @@ To tell a doubleheader's games apart, add a column such as a game number.
 **A stray quote,** such as `"` for ditto, would swallow the rows as far as the next one. So in any row, a
 quoted value is a mistake if it has a line break and at least as many commas as there are between the
 headings: five, for six columns. It's told by the row's first line. A long note that looks the same has
-to lose its line breaks or some commas.
+to lose its line breaks or some commas. Ditto marks in several columns make values that start and end
+with a comma or a line break, so for this rule a row's values of that shape count as one.
 
 **A misspelled name** splits a team's season. So the report names any team that's in fewer than half as
 many rows as the most frequent one: "Caution: few matches for Rovres. Check the spelling." This can't

@@ -154,9 +154,17 @@ fn is_blank(cells: [Text]) -> Bool { cells.all(cell => unicode.trim(cell).is_emp
 
 // CSV reads all that lies between two ditto marks as one quoted value, which would hide a match.
 fn Row.check_quotes(self, columns: Size) {
-  if @cells.any(cell => could_hide_row(cell, columns)) {
+  // Ditto marks in several columns share the hidden row's commas among several values.
+  dittoed = @cells.filter(cell => is_between_dittos(cell)).join("")
+  if could_hide_row(dittoed, columns) or @cells.any(cell => could_hide_row(cell, columns)) {
     fail InvalidRow { line_number: @line_number, mistake: :stray_quote }
   }
+}
+
+// Whether each of the quotes around this value looks like a whole value itself.
+fn is_between_dittos(value: Str) -> Bool {
+  inside = value.trim_chars(ascii_set(" \t")).bytes
+  inside.first() is some(',' | '\r' | '\n') and inside.last() is some(',' | '\n')
 }
 
 fn could_hide_row(value: Str, columns: Size) -> Bool {
