@@ -74,6 +74,48 @@ test "results that can't be a whole league get a caution, just above the sentenc
   })
 }
 
+test "a perfect record gets a caution that the odds can't judge it" with scenarios {
+  expected = """
+    Claim: 20 wins in a row for Rovers
+    Supported: their best is 20 wins in a row
+
+    Team     W  D  L  Best  Chance  Qualifying  Rearrangements
+    Rovers  20  0  0    20  100%             1               1
+    City     2  1  7     1  zero             0             360
+
+    Rovers alone: 100%
+      exactly 1/1
+    League-wide, assuming that teams are independent: 100%
+      exactly 1/1
+    Thresholds for the league-wide chance: remarkable below 1%, unusual below 10%
+    Caution: the teams' wins, draws and losses don't match up. If a team or a game is missing, the league-wide chance may be too low.
+    Caution: Rovers would have done this in any order of their results, so these odds can't judge the claim.
+
+    For air: 20 wins in a row for Rovers could well be chance: if each team's results came in a random order, and assuming that teams are independent, the chance that some team in this 2-team league would do at least as well is 100%.
+
+    """
+  with_tool(() => {
+    expect run_command("- Rovers --wins 20", input: "Rovers: {"W".repeat(20)}\nCity: LLWLLDLLWL\n")
+      == CommandResult { stdout: expected }
+    expect run_command("- Rovers --unbeaten 5 --caption 120", input: "Rovers: WDWWD\nCity: LDLLD\n")
+      == CommandResult {
+        stdout: "5 games unbeaten for Rovers could well be chance: 100% league-wide, if teams are independent\n",
+        stderr: "Caution: Rovers would have done this in any order of their results, so these odds can't judge the claim.\n",
+      }
+  })
+}
+
+test "neither a chance just under 100% nor another team's 100% brings that caution" with scenarios {
+  with_tool(() => {
+    report = run_command(
+      "- Rovers --wins 100",
+      input: "Rovers: L{"W".repeat(198)}\nCity: {"W".repeat(100)}",
+    ).stdout
+    expect report.contains("Rovers alone: over 99%") and report.ends_with(" is 100%.\n")
+    expect not report.contains("in any order")
+  })
+}
+
 test "a refused claim gets a reason, and nothing for air" with scenarios {
   (claimed, reason) = each(
     ("--wins 3", "3 wins in a row for City: their best is 2 wins in a row"),
@@ -262,6 +304,7 @@ test "doubleheaders, and the latest run when an earlier one was longer" with sce
     League-wide, assuming that teams are independent: 100%
       exactly 1/1
     Thresholds for the league-wide chance: remarkable below 1%, unusual below 10%
+    Caution: Gulls would have done this in any order of their results, so these odds can't judge the claim.
 
     For air: 2 wins in a row for Gulls could well be chance: if each team's results came in a random order, and assuming that teams are independent, the chance that some team in this 2-team league would do at least as well is 100%.
 
@@ -675,7 +718,11 @@ test "a line break in a name doesn't reach a caption" with scenarios {
     expect run_command(
       "- 'Mill Lane' --matches --wins 1 --caption 40",
       input: "{headings}2026-08-01,\"{name}\",City,1,0\n",
-    ) == CommandResult { stdout: "1 win in a row for Mill Lane...\n" }
+    )
+      == CommandResult {
+        stdout: "1 win in a row for Mill Lane...\n",
+        stderr: "Caution: Mill Lane would have done this in any order of their results, so these odds can't judge the claim.\n",
+      }
   })
 }
 
@@ -698,7 +745,8 @@ test "a caption's caution goes to standard error" with scenarios {
     expect run_command("- Rovers --matches --wins 2 --caption 40", input: misspelled)
       == CommandResult {
         stdout: "2 wins in a row for Rovers...\n",
-        stderr: "Caution: few matches for Rovres. Check the spelling.\n",
+        stderr: "Caution: few matches for Rovres. Check the spelling.\n"
+          + "Caution: Rovers would have done this in any order of their results, so these odds can't judge the claim.\n",
       }
   })
 }
