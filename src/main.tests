@@ -904,7 +904,21 @@ test "the command agrees with going through every rearrangement" (
     expect ran.stdout.contains(" this {seasons.size}-team league ")
 
     is_balanced = input.count("w") == input.count("l") and input.count("d") % 2 == 0
-    expect ran.stdout.contains("Caution") == not is_balanced
+    var cautions = List<Text>()
+    if not is_balanced {
+      cautions.push(
+        "Caution: the teams' wins, draws and losses don't match up. If a team or a game is missing, the league-wide chance may be too low.\n"
+      )
+    }
+
+    if own_cases == own_total {
+      cautions.push(
+        "Caution: T{before.size} would have done this in any order of their results, so these odds can't judge the claim.\n"
+      )
+    }
+
+    expect ran.stdout.contains("below {unusual}/100\n{cautions.join("")}\nFor air: ")
+    expect ran.stdout.count("Caution") == cautions.size
 
     rows = ran.stdout.lines()[4..].map(line => line.words().list().join(" "))
     for at, season in seasons {
@@ -1034,12 +1048,15 @@ test "matches give the report that the same games do as letters" (
 
       by_hand =
         run_command(command, input: letters).stdout.replace(" for Club 0", "{place} for Club 0")
-      var expected =
-        by_hand.lines().filter(line => not line.starts_with("Caution")).map(line => "{line}\n")
+      var expected = by_hand.lines()
+        .filter(line => not line.starts_with("Caution: the teams'"))
+        .map(line => "{line}\n")
       expected[1] = "{expected[1].trim()}{place}\n{when}\nMatches: {numbers}\n"
       if rare.size > 0 {
         expected.insert(
-          expected.size - 2,
+          1
+            + (expected.find_where(line => line.starts_with("Thresholds"))
+              else panic("it has them")),
           "Caution: few matches for {rare.join(", ")}. Check the spelling.\n",
         )
       }

@@ -47,7 +47,18 @@ pub spec fn are_odds_of(words: [u8], chance: Chance) -> Bool {
   }
 }
 
-// Whether a report gives each chance under its own label, and ends with a sentence for air.
+// The line that warns of a feat which every order of the team's results has. For any other, it's
+// empty.
+spec fn order_warning(assessed: Assessment) -> [u8] {
+  own = assessed.team_chances[assessed.subject.claimant]
+  if own.favorable.value() < own.possible.value() { return [] }
+  "Caution: ".bytes
+    + assessed.subject.teams[assessed.subject.claimant].name.bytes
+    + " would have done this in any order of their results, so these odds can't judge the claim.\n".bytes
+}
+
+// Whether a report gives each chance under its own label, and ends with that warning and a sentence
+// for air.
 pub spec fn is_report_on(report: [u8], assessed: Assessment) -> Bool {
   opaque
 
@@ -67,7 +78,9 @@ pub spec fn is_report_on(report: [u8], assessed: Assessment) -> Bool {
   })
     and any sentence: Text {
       is_fit_for_air(sentence, assessed)
-        and report.ends_with("\nFor air: ".bytes + sentence.bytes + "\n".bytes)
+        and report.ends_with(
+          order_warning(assessed) + "\nFor air: ".bytes + sentence.bytes + "\n".bytes
+        )
     }
 }
 
