@@ -31,6 +31,7 @@
 14. Names that differ only in capitals, spacing, unseen characters, or the apostrophes and hyphens that
     README.md lists are one team.
 15. Ditto marks, in one column or several, never make a match vanish.
+16. The caution that the odds can't judge the claim appears just when the team's own chance is 100%.
 
 ## Other rules
 - Unless the desk gives other thresholds, a league-wide chance below 1% is "remarkable" and one below

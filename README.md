@@ -46,6 +46,12 @@ GAMES with `--within`. It changes nothing in the report: the odds are still for 
 **The wording** is "looks remarkable" if the league-wide chance is below `--remarkable` (1%), "looks
 unusual" if it's below `--unusual` (10%), and otherwise "could well be chance".
 
+**The odds judge the order of a team's results, and not how good its record is.** A team that has won all
+of its 20 games has 20 wins in a row in any order, so that "could well be chance". Whenever the claimed
+team's own chance is exactly 100%, the report has this line after the thresholds and any other caution:
+
+    Caution: Rovers would have done this in any order of their results, so these odds can't judge the claim.
+
 **The time** is under a second for a streak or an unbeaten run in a league of 30 teams and 162 games,
 from letters or from matches, and a second or two for a window of up to 20 games. Longer windows soon
 cost more, and the largest that are allowed take about a minute on four cores. If one could need more
@@ -129,7 +135,7 @@ isn't given without the assumption that follows it. So at any width from 49 to 9
 
     8 wins in a row for Harbour Town looks unusual...
 
-A caution goes to standard error, and the exit code is still 0.
+Cautions go to standard error, and the exit code is still 0.
 
 ## What's proved
 These hold for every answer that's given, at any size. They don't say how soon the command finishes,
@@ -179,6 +185,8 @@ They all depend on which names are the same team, and that's only tested.
   independence, and ends with such a figure for the league-wide chance.
 - The report gives the team's chance and the league's under their own labels, and the league's label
   names the assumption.
+- If the team's own chance is exactly 100%, the last line above the sentence for air is the caution that
+  the odds can't judge the claim. That no other report has it is only tested.
 - The totals, best, chance and counts for the table are each team's own. Printing the table is only
   tested.
 - A report from matches has the true numbers of counted, unplayed and later matches.
@@ -213,8 +221,8 @@ That a reduced fraction equals the counted one is checked on every call.
 ## What's only tested
 - How the claim and its venue are put in words, in the report and in a caption.
 - The report's other words and its layout: the lines for the best and the thresholds, the number of
-  teams in the sentence for air, the table's headings, and both cautions.
-- That a caption's caution reaches standard error, and that `--caption` changes no refusal's message.
+  teams in the sentence for air, the table's headings, and the cautions on totals and spelling.
+- That a caption's cautions reach standard error, and that `--caption` changes no refusal's message.
 - For matches: that each mistake is refused, a repeated row included, and nothing else is; the line's
   number; which rows are blank and which heading names a column; and the teams' order and spelling.
 - That fractions are in lowest terms, and that "1 in N" has two digits.

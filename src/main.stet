@@ -238,8 +238,8 @@ fn present(assessed: Assessment, options: Options, source: Schedule?) -> Text {
   claim is_output(result, assessed, options, source)
 
   width = options.caption else return report.text(assessed, source)
-  caution = report.caution(assessed.subject.teams, source)
-  if not caution.is_empty() { io.print_error(caution.trim_suffix("\n")) }
+  cautions = report.cautions(assessed, source)
+  if not cautions.is_empty() { io.print_error(cautions.trim_suffix("\n")) }
   "{caption.text(assessed, options.venue, width)}\n"
 }
 

@@ -168,7 +168,7 @@ pub fn text(assessed: Assessment, source: Schedule?) -> Text {
     {team.name} alone: {odds(assessed.team_chances[subject.claimant])}
     League-wide, assuming that teams are independent: {odds(assessed.league_chance)}
     Thresholds for the league-wide chance: remarkable below {thresholds.remarkable}, unusual below {thresholds.unusual}
-    {caution(subject.teams, source)}
+    {cautions(assessed, source)}
     For air: {sentence_for_air(assessed, venue)}
 
     """
@@ -283,9 +283,18 @@ fn odds(exact: Chance) -> Text {
   "{rounding.round(exact).text()}\n  exactly {exact.in_lowest_terms().fraction()}"
 }
 
-// A whole line if the results look incomplete, and otherwise empty.
-pub fn caution(teams: [Team], source: Schedule?) -> Text {
-  if source is some(schedule) { spelling_caution(schedule) } else { totals_caution(teams) }
+// A whole line if the results look incomplete, and then one if the odds can't judge the claim.
+pub fn cautions(assessed: Assessment, source: Schedule?) -> Text {
+  claim result.ends_with(order_warning(assessed))
+
+  teams = assessed.subject.teams
+  on_results = if source is some(schedule) {
+    spelling_caution(schedule)
+  } else {
+    totals_caution(teams)
+  }
+
+  on_results + order_caution(assessed)
 }
 
 // This isn't a refusal, since teams may also have played outside their league.
@@ -299,6 +308,16 @@ fn spelling_caution(schedule: Schedule) -> Text {
   names = schedule.rare_names().map(name => name.spelling)
   if names.is_empty() { return "" }
   "Caution: few matches for {names.join(", ")}. Check the spelling.\n"
+}
+
+// The odds judge the order of a team's results, so they say nothing of a feat that every order has.
+fn order_caution(assessed: Assessment) -> Text {
+  claim result == order_warning(assessed)
+
+  subject = assessed.subject
+  own = assessed.team_chances[subject.claimant]
+  if own.favorable.compare(own.possible) < 0 { return "" }
+  "Caution: {subject.teams[subject.claimant].name} would have done this in any order of their results, so these odds can't judge the claim.\n"
 }
 
 // It says what the chance rests on, since the viewers hear nothing else of the report.
