@@ -660,6 +660,14 @@ test "a name with any apostrophe or hyphen is printed as it's first spelled" wit
   })
 }
 
+test "a line with no visible name is a mistake, and not a third team" with scenarios {
+  input = "Rovers: WWLL\nCity: LLWW\n\u{200b}: WWLL\n"
+  with_tool(() => {
+    expect run_command("- Rovers --wins 2 --caption 120", input: input)
+      == stopped(2, "line 3: there is no team before the colon")
+  })
+}
+
 // ## Captions
 const six_teams = """
   Harbour Town: WWLWWWWWWWWLWLLLLDWL
