@@ -86,6 +86,8 @@ test "files that are joined are read as they would be apart" {
   expect parse(east + west) == parse(east) + parse(west)
 }
 
+const line_breaks = "\n\u{b}\u{c}\r\u{85}\u{2028}\u{2029}"
+
 // Every character that's a space, a control character or can't be seen.
 fn unseen_letters() -> List<Char> {
   var letters = List<Char>()
@@ -103,13 +105,21 @@ test "names that read the same are one team" {
     inside = if unseen.is_space() { "Mill{unseen}Lane" } else { "Mi{unseen}ll Lane" }
     for name in [inside, "Mill {unseen} Lane", "{unseen} Mill Lane {unseen}"] {
       expect find(parse("MillLane: D\nMill Lane: W"), name) == 1
-      if "\n\u{b}\u{c}\r\u{85}\u{2028}\u{2029}".char_list().has(unseen) {
+      if line_breaks.char_list().has(unseen) {
         expect parse("{name}: W") fails InvalidLine { .. }
         continue
       }
 
       expect find(parse("MillLane: D\n{name}: W"), "Mill Lane") == 1
       expect parse("{name}: W\nMill Lane: W") fails InvalidLine { mistake: :repeated_team(_), .. }
+    }
+  }
+}
+
+test "a name of only spaces and characters that make no difference is no name" {
+  for unseen in unseen_letters().filter(letter => not line_breaks.char_list().has(letter)) {
+    for name in ["{unseen}", "{unseen} \u{200b}\t{unseen}"] {
+      expect parse("Rovers: W\n{name}: L") fails InvalidLine { line_number: 2, mistake: :no_name }
     }
   }
 }

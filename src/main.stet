@@ -143,6 +143,11 @@ fn read_league(options: Options) -> Results {
     every team in result.teams { league.has_no_controls(team.name) }
   }
 
+  // No team is nameless, whichever way the results were entered.
+  claim if succeeds {
+    every team in result.teams { league.key_of(team.name).size > 0 }
+  }
+
   claim if fails {
     (io.reader_or_stdin failed _)
       or (io.Reader.read_all failed _)
