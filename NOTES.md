@@ -29,7 +29,7 @@
 12. A caption is one line, and never longer than WIDTH.
 13. Any wording or figure in a caption is the one that the report would give.
 14. Names that differ only in capitals, spacing, unseen characters, or the apostrophes and hyphens that
-    README.md lists are one team.
+    README.md lists are one team, and no team is nameless.
 15. Ditto marks, in one column or several, never make a match vanish.
 16. The caution that the odds can't judge the claim appears just when the team's own chance is 100%.
 
@@ -77,7 +77,7 @@
   a byte order mark.
 - Spaces of any kind are ignored around a value, and plain ones and tabs outside its quotes too. A row
   whose values are all empty is a blank line, wherever it is and however many values it has.
-- A name may have a colon or start with `#`. One with only unseen characters is empty.
+- A name may have a colon or start with `#`.
 - A score is plain digits, of any length. `07` is 7, and `+7` and `7.0` are mistakes.
 - A row repeats another if it has the same date, teams and scores, however they're written, and just
   the same text in each other column. Unplayed rows may repeat.

@@ -70,7 +70,7 @@ That estimate errs on the high side.
 In the results and on the command line, capitals, the kind and number of spaces between words, and
 unseen characters make no difference to a name. A tab or a line break inside one is a space, though in
 letters a line break inside a line is a mistake. Direction marks and all other control characters are
-ignored.
+ignored. A name with nothing but spaces and such characters is a mistake in the results.
 
 U+2018, U+2019, U+02BB and U+02BC are the plain apostrophe, and U+2010 to U+2015 and U+2212 are the
 plain hyphen. So `St Mary’s` is `St Mary's`. **Other look-alikes stay different,** such as `´` for an
@@ -147,7 +147,8 @@ They all depend on which names are the same team, and that's only tested.
 - Every line that isn't blank or a comment becomes one team, in order, with all of its results in
   order. A line such as `#1 Duke: WWL`, or one that hides another behind a bare CR, is never passed
   over as a comment.
-- No name is counted twice.
+- No name is counted twice, and none is empty once spaces and unseen characters are set aside.
+  Which characters those are is only tested.
 - The results are refused only if they can't be read, aren't UTF-8, have no teams, or have a line
   that's malformed or repeats a team.
 
@@ -156,8 +157,9 @@ They all depend on which names are the same team, and that's only tested.
   its date, teams and scores from the right columns. Which files are refused is only tested, and so is
   catching a match that's entered twice.
 - Each match is just one of counted, unplayed or later.
-- The league is the teams that have a counted game, each once. A team's results are its counted games
-  at the chosen venue, each once, by date and then by row, with the higher score winning.
+- The league is the teams that have a counted game, each once, and none is nameless. A team's results
+  are its counted games at the chosen venue, each once, by date and then by row, with the higher score
+  winning.
 - From there on, they're assessed as letters are, so all that's below holds for both.
 
 **Reading the options**

@@ -98,7 +98,7 @@ spec fn is_allowed(letter: Char) -> Bool {
 pub spec fn is_well_formed(line: Str) -> Bool {
   (before, some(after)) = line.cut(':') else return false
   letters = after.chars.remaining()
-  printable_name(before).size > 0
+  key_of(printable_name(before)).size > 0
     and line[0] != '#'
     and not has_line_break(line)
     and spelled(letters).size > 0
@@ -202,7 +202,7 @@ fn parse_team(line: Str) -> Team {
   // Without this step, the proof takes a long search to see that both parts are still text.
   prove is_utf8(before) and is_utf8(after) and before.size + after.size < line.size
   name = printable_name(before)
-  if name.is_empty() { fail Mistake.no_name }
+  if key_of(name).is_empty() { fail Mistake.no_name }
 
   results = parse_results(after.char_list())
   if results.is_empty() { fail Mistake.no_results }

@@ -18,7 +18,8 @@ pub fn Name.new(typed: Str) -> Name {
 pub data Score { home: Nat, away: Nat }
 
 // A match that's unplayed has no score.
-pub data Match { date: Date, home: Name, away: Name, score: Score? } where home.key != away.key
+pub data Match { date: Date, home: Name, away: Name, score: Score? }
+  where home.key != away.key and home.key.size > 0 and away.key.size > 0
 
 pub type Mistake =
   | broken_quoting(csv.ParseError)
