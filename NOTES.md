@@ -6,18 +6,13 @@
   enough commas, against rule 9. That rule is kept: a row's values that start and end with a comma or a
   line break count as one. The cost is that real notes of that shape are refused, if together they have
   a line break and a row's commas.
-- **May a shortened caption give the figure without the assumption?** The ticket's way of cutting would
-  allow "... looks unusual: about 1 in 20...", but rule 4 names the assumption wherever the league-wide
-  chance is given. The rule is kept, so a caption that doesn't fit whole stops at the wording, or sooner,
-  even if the figure would fit. To show the figure in less space, either rule 4 needs an exception for
-  captions, or the assumption needs shorter words.
 
 ## Rules that must always hold
 1. A rearrangement counts once, however many qualifying streaks it has, and none is missed.
 2. Every rearrangement keeps the team's true totals of wins, draws and losses.
 3. A claim that the results don't support is refused, and gets no sentence for air.
 4. The league-wide chance is exactly the chance that at least one team does it, if teams are
-   independent. Wherever it's given, that assumption is named.
+   independent. Wherever it's given, that assumption is named, even in a caption.
 5. The wording follows the desk's thresholds, by the league-wide chance and never the team's own.
 6. Rounding never makes a streak sound rarer than it is.
 7. Every team and every result that's entered is read, in order, or else the results are refused.

@@ -1,4 +1,6 @@
 # Reviews
+Each review tells of the program as it was then. Both bugs below have since been fixed, and so have
+items 9, 11 and 13. The owner has settled item 5: a caption never has the figure without the assumption.
 
 ## 2027-01-07, at 15aafca
 One bug was found, in which names are the same team. No count, chance or wording was wrong for the
