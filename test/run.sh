@@ -87,6 +87,19 @@ expect_text 'Matches: 1,650 counted, 0 unplayed, 780 later'
 "$PROGRAM" --matches sheet.csv T0 --wins 22 --caption 50 > out
 expect_text '22 wins in a row for T0 looks remarkable...'
 
+# Every other row has a direction mark after each name, and the report is the same.
+"$PROGRAM" --matches season.csv T0 --wins 22 > plain
+awk -F, -v OFS=, 'NR % 2 == 0 { $2 = $2 "\342\200\216"; $3 = $3 "\342\200\216" } 1' season.csv > marked.csv
+"$PROGRAM" --matches marked.csv T0 --wins 22 > out
+cmp -s plain out || fail "direction marks changed the report"
+
+# Two ditto marks have that whole spreadsheet between them.
+awk 'NR == 2 { print "\",T0,T1,1,0" } { print } END { print "\",T0,T1,1,0" }' sheet.csv > ditto.csv
+code=0
+"$PROGRAM" --matches ditto.csv T0 --wins 1 > out 2>&1 || code=$?
+[ "$code" = 2 ] || fail "expected code 2 for ditto marks, but got $code"
+expect_text 'line 2: a quote may be stray'
+
 code=0
 "$PROGRAM" baseball T0 --wins 53 > out 2> err || code=$?
 [ "$code" = 1 ] && [ ! -s out ] || fail "expected a refusal and no report, but got code $code"
