@@ -59,6 +59,7 @@
 - A line that starts with `#` and has a colon is a comment only if a space, a tab or another `#` comes
   next. So `#1 Duke: WWL` is a mistake in the results, since a name can't start with `#`.
 - A team may be commented out: `# Rovers: WWL` and `# 1 Duke: WWL` leave it out of the league.
+- After an unseen character, other than a byte order mark, `#` is part of a name and starts no comment.
 - A name can't have a colon.
 - A team that's listed twice, or with no results, is a mistake in the results.
 - Any line may start with a byte order mark, so that files can be joined.

@@ -155,7 +155,7 @@ They all depend on which names are the same team, and that's only tested.
 **Reading matches**
 - Unless the file is refused, every row below the headings that isn't blank becomes one match, with
   its date, teams and scores from the right columns. Which files are refused is only tested, and so is
-  catching a match that's entered twice.
+  catching a match that's entered twice, or one that stray quotes hide inside another row.
 - Each match is just one of counted, unplayed or later.
 - The league is the teams that have a counted game, each once, and none is nameless. A team's results
   are its counted games at the chosen venue, each once, by date and then by row, with the higher score
