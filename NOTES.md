@@ -1,68 +1,63 @@
 # Notes
 
-## Open questions about the spec
-- **Should ditto marks in several columns be refused too?** The ticket's rule looks at one quoted value,
-  and reads the others as before. But two rows that end in `",","` lose a match with no one value having
-  enough commas, against rule 9. That rule is kept: a row's values that start and end with a comma or a
-  line break count as one. The cost is that real notes of that shape are refused, if together they have
-  a line break and a row's commas.
-
 ## Rules that must always hold
 1. A rearrangement counts once, however many qualifying streaks it has, and none is missed.
 2. Every rearrangement keeps the team's true totals of wins, draws and losses.
 3. A claim that the results don't support is refused, and gets no sentence for air.
 4. The league-wide chance is exactly the chance that at least one team does it, if teams are
    independent. Wherever it's given, that assumption is named, even in a caption.
-5. The wording follows the desk's thresholds, by the league-wide chance and never the team's own.
+5. The wording follows the desk's thresholds, exactly as they were typed, by the league-wide chance and
+   never the team's own.
 6. Rounding never makes a streak sound rarer than it is.
-7. Every team and every result that's entered is read, in order, or else the results are refused.
-8. A threshold is the chance that was typed, and a team's "best" is its true best.
-9. Every match is counted once or reported as unplayed or later, or else the file is refused.
-10. The odds and wording from matches are exactly those for the same games typed as letters.
-11. The games that "When" spans support the claim, and it says "still going" just when `--current`
-    would accept it.
-12. A caption is one line, and never longer than WIDTH.
-13. Any wording or figure in a caption is the one that the report would give.
-14. Names that differ only in capitals, spacing, unseen characters, or the apostrophes and hyphens that
+7. Nothing that's entered is lost. Every team and every result is read in order, and every match is
+   counted once or reported as unplayed or later, or else the file is refused. That holds with ditto
+   marks too, in one column or several.
+8. The odds and wording from matches are exactly those for the same games typed as letters.
+9. A team's "best" is its true best. The games that "When" spans support the claim, and it says "still
+   going" just when `--current` would accept it.
+10. A caption is one line that's never longer than WIDTH, and any wording or figure in it is the one
+    that the report would give.
+11. Names that differ only in capitals, spacing, unseen characters, or the apostrophes and hyphens that
     README.md lists are one team, and no team is nameless.
-15. Ditto marks, in one column or several, never make a match vanish.
-16. The caution that the odds can't judge the claim appears just when the team's own chance is 100%.
+12. The caution that the odds can't judge the claim appears just when the team's own chance is 100%.
 
 ## Other rules
-- Unless the desk gives other thresholds, a league-wide chance below 1% is "remarkable" and one below
-  10% is "unusual".
+These are the ones that neither SPEC.md nor README.md gives.
+
+### Claims and chances
 - "At least as striking" is the claim as it was made, or better, and of the same kind. If a team won
   nine in a row and the claim is eight, runs of eight or more are counted.
-- No window is refused for its length, and there's no limit on time. The command stops at once if it
-  would need more memory than `--memory` allows, which is 4 GB unless the desk says more.
 - A season is the games that were entered and are counted. Games still to be played aren't guessed at.
-- `--wins 3 --within 3` is a run and not a hot spell, so "When" spans the whole run.
-- A claim that the season doesn't have at all is refused for that reason, with or without `--current`.
 - A draw ends a winning streak, and takes up a place in a window.
-- A claim of wins within more games than the team has played is refused. Another team that has played
-  fewer games than the window counts if it has that many wins, since it needed fewer games.
-- A chance that's exactly on a threshold gets the milder wording. The exact chance is compared, and
-  not the rounded one.
-- If an option is given twice, the last one counts.
-- A threshold is written as 0.5% or 1/200. A bare number is refused, as is a `--remarkable` that's
-  above `--unusual`.
+- `--wins 3 --within 3` is a run and not a hot spell, so "When" spans the whole run.
+- A team that has played fewer games than the window can't make the claim. It still counts toward the
+  league-wide chance if it has that many wins, since it needed fewer games.
+- A claim that the season doesn't have at all is refused for that reason, with or without `--current`.
+- The exact chance is compared with the thresholds, and not the rounded one. A chance that's exactly on
+  a threshold gets the milder wording.
 - A chance of 1 in 10 or less is said as "1 in N", with N rounded down to two digits. A larger one is
   a percentage, rounded up.
+
+### Options
+- If an option is given twice, the last one counts.
+- A whole number of 2^63 or more is out of range, for WIDTH too.
+- A threshold is written as 0.5% or 1/200. A bare number is a mistake, as is a `--remarkable` that's
+  above `--unusual`.
+- No window is refused for its length alone, and there's no limit on time.
+
+### Names
 - A team is named in full. Accents make a difference, and Turkish İ and ı aren't paired with i and I.
 - A line break is LF, CR LF, CR, a vertical tab, a form feed, U+0085, U+2028 or U+2029. So CR LF in a
   name is printed as one space.
 - A printed name keeps the unseen characters that aren't controls or direction marks, such as U+200B.
+- In letters, a name can't have a colon or start with `#`. In matches, it can.
 
 ### Letters
-- A line ends at LF or CR LF. One with another kind of line break inside it, such as a bare CR, is a
-  mistake in the results.
+- A line ends at LF or CR LF, and may start with a byte order mark, so that files can be joined.
 - A line that starts with `#` and has a colon is a comment only if a space, a tab or another `#` comes
-  next. So `#1 Duke: WWL` is a mistake in the results, since a name can't start with `#`.
-- A team may be commented out: `# Rovers: WWL` and `# 1 Duke: WWL` leave it out of the league.
+  next. So `# Rovers: WWL` leaves a team out of the league, and `#1 Duke: WWL` is a mistake.
 - After an unseen character, other than a byte order mark, `#` is part of a name and starts no comment.
-- A name can't have a colon.
 - A team that's listed twice, or with no results, is a mistake in the results.
-- Any line may start with a byte order mark, so that files can be joined.
 - If the league's wins don't equal its losses, or its draws don't pair up, the report cautions that
   something may be missing. It still answers, since teams may have played outside their league.
 
@@ -73,7 +68,6 @@
   a byte order mark.
 - Spaces of any kind are ignored around a value, and plain ones and tabs outside its quotes too. A row
   whose values are all empty is a blank line, wherever it is and however many values it has.
-- A name may have a colon or start with `#`.
 - A score is plain digits, of any length. `07` is 7, and `+7` and `7.0` are mistakes.
 - A row repeats another if it has the same date, teams and scores, however they're written, and just
   the same text in each other column. Unplayed rows may repeat.
@@ -84,8 +78,7 @@
 - A file with no matches, or a team that no row names, is a mistake and not a refusal.
 
 ### Captions
-- WIDTH is read as the other options' numbers are, so one of 2^63 or more is out of range.
-- A name keeps its spacing. Several plain spaces in a row separate two words, and any other kind of
-  space is part of a word.
+- Several plain spaces in a row separate two words, and stay as they are between those that are kept.
+  Any other kind of space is part of a word.
 - The dots replace just one colon or comma, and no other mark, so "St." is cut as "St....".
 - A caution is a line of its own on standard error, with no "streak:" before it.
