@@ -1,13 +1,7 @@
-import ./desk { Threshold }
-import ./helpers { out_of, spell }
+import ./helpers { default_thresholds, out_of, spell }
 
 fn assess_first_team(results: Str, feat: Feat) -> Assessment {
-  thresholds = Thresholds {
-    remarkable: Threshold.whole_percent(1),
-    unusual: Threshold.whole_percent(10),
-  }
-
-  assess(check(league.parse(results), 0, feat), thresholds)
+  assess(check(league.parse(results), 0, feat), default_thresholds())
 }
 
 test "a claim is refused if the team fell short, even if another team did it" {

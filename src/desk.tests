@@ -1,4 +1,4 @@
-import ./helpers { out_of }
+import ./helpers { default_thresholds, out_of }
 
 test "a threshold is a percentage or a fraction" {
   expect Threshold.read("5%")?.chance == out_of(5, 100)
@@ -15,11 +15,7 @@ test "anything else is refused" {
 }
 
 test "a chance that is exactly on a threshold gets the milder wording" {
-  thresholds = Thresholds {
-    remarkable: Threshold.whole_percent(1),
-    unusual: Threshold.whole_percent(10),
-  }
-
+  thresholds = default_thresholds()
   expect thresholds.wording_for(out_of(1, 101)) == :remarkable
   expect thresholds.wording_for(out_of(1, 100)) == :unusual
   expect thresholds.wording_for(out_of(99, 1000)) == :unusual

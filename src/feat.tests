@@ -1,4 +1,4 @@
-import ./helpers { season, spell }
+import ./helpers { letters_of, season, spell }
 
 test "a draw ends a winning streak, but not an unbeaten run" {
   results = season("WWDWWWLW")
@@ -31,7 +31,7 @@ test "the best run is the longest, whatever length was claimed" (
   results: List<Outcome>,
   claimed: Games,
 ) {
-  letters = results.map(outcome => outcome.name[..1]).join("")
+  letters = letters_of(results)
   streaks = letters.replace("d", "l").split('l').map(run => run.size)
   expect Feat.run(:winning, claimed).best_in(results) == streaks.max()
   expect Feat.run(:unbeaten, claimed).best_in(results)

@@ -1,3 +1,5 @@
+import ./helpers { letters_of }
+
 test "each line is a team and its results" {
   expect parse("Harbour Town: WDL\nRovers: L\n") == [
     Team { name: "Harbour Town", results: [:win, :draw, :loss] },
@@ -147,7 +149,7 @@ test "a letter whose capital has an apostrophe still matches it" {
 
 test "results are read in order, and add up to the totals" (first: Outcome, rest: List<Outcome>) {
   results = [first] + rest
-  letters = results.map(outcome => outcome.name[..1]).join("")
+  letters = letters_of(results)
   [team] = parse("Rovers: {letters}") else panic("expected one team")
   expect team.results == results
   expect team.totals()
@@ -164,7 +166,7 @@ test "every team is read, whatever lies between them" (lines: List<Line>, is_win
       :comment => typed.push("  # Team {at}: WWW")
       :team(first, rest) => {
         results = [first] + rest
-        typed.push("Team #{at}: {results.map(outcome => outcome.name[..1]).join(", ")}")
+        typed.push("Team #{at}: {letters_of(results, ", ")}")
         teams.push(Team { name: "Team #{at}", results })
       }
     }

@@ -1,6 +1,6 @@
 // These tests run the real main on a simulated machine.
 import server/scenarios { CommandResult, run_command, write_file }
-import ./helpers { headings, spell }
+import ./helpers { headings, letters_of, spell }
 import ./league { Outcome }
 
 // Small enough to count by hand.
@@ -195,27 +195,28 @@ test "a mistake in the results" with scenarios {
   })
 }
 
+// Long enough that a wide window needs gigabytes.
+const sox_season: Text = "Sox: {"W".repeat(100)}{"L".repeat(62)}"
+
 test "a window that needs more memory than is allowed stops before the counting" with scenarios {
-  season = "Sox: {"W".repeat(100)}{"L".repeat(62)}"
   advice = "GB of memory. Claim a shorter window, or allow that with --memory"
   with_tool(() => {
-    expect run_command("- Sox --wins 30 --within 40", input: season) == stopped(
+    expect run_command("- Sox --wins 30 --within 40", input: sox_season) == stopped(
       4,
       "the results show 30 wins in 40 games, but the exact odds need about 2,493 {advice}",
     )
-    expect run_command("- Sox --wins 18 --within 25 --memory 1", input: season).exit_code == 4
+    expect run_command("- Sox --wins 18 --within 25 --memory 1", input: sox_season).exit_code == 4
   })
 }
 
 test "--memory allows as much as it says, and 4 GB by default" with scenarios {
-  teams = league.parse("Sox: {"W".repeat(100)}{"L".repeat(62)}")
+  teams = league.parse(sox_season)
   expect check_memory(spell(30, 40), teams, 2493) succeeds
   expect check_memory(spell(30, 40), teams, 2492) fails Stop { trouble: :needs_memory, .. }
 
   with_tool(() => {
-    season = "Sox: {"W".repeat(100)}{"L".repeat(62)}"
     expect run_command("--help").stdout.contains("more memory than this (4 by default)")
-    expect run_command("- Sox --wins 23 --within 30", input: season) == stopped(
+    expect run_command("- Sox --wins 23 --within 30", input: sox_season) == stopped(
       4,
       "the results show 23 wins in 30 games, but the exact odds need about 7 GB of memory. Claim a shorter window, or allow that with --memory",
     )
@@ -223,12 +224,12 @@ test "--memory allows as much as it says, and 4 GB by default" with scenarios {
 }
 
 test "a window that was measured at 4.7 GB is stopped when 4 are allowed" {
-  teams = league.parse("Sox: {"W".repeat(100)}{"L".repeat(62)}")
+  teams = league.parse(sox_season)
   expect check_memory(spell(73, 77), teams, 4) fails Stop { trouble: :needs_memory, .. }
 }
 
 // ## From a list of matches
-const six_rounds = """
+const seven_rounds = """
   Round,Date,Away_Team,Home_Team,Home_Score,Away_Score
   1,2026-08-01,City,Rovers,0,1
   1,2026-08-01,"Hove, Albion",United,2,2
@@ -270,7 +271,7 @@ test "the whole report on a current streak, with a postponed match" with scenari
 
     """
   with_tool(() => {
-    expect run_command("- Rovers --matches --wins 3 --current", input: six_rounds)
+    expect run_command("- Rovers --matches --wins 3 --current", input: seven_rounds)
       == CommandResult { stdout: expected }
   })
 }
@@ -459,7 +460,7 @@ test "a hot spell until a day" with scenarios {
   with_tool(() => {
     expect run_command(
       "- city --matches --wins 3 --within 4 --until 2026-09-05 --unusual 1/2",
-      input: six_rounds,
+      input: seven_rounds,
     ) == CommandResult { stdout: expected }
   })
 }
@@ -518,7 +519,7 @@ test "a refusal names the venue" with scenarios {
     ),
   )
   with_tool(() => {
-    expect run_command("- Rovers --matches --venue away {claimed}", input: six_rounds)
+    expect run_command("- Rovers --matches --venue away {claimed}", input: seven_rounds)
       == stopped(1, "refused: the results don't show {reason}")
   })
 }
@@ -865,8 +866,7 @@ test "the command agrees with going through every rearrangement" (
   one: Points,
   other: Points,
 ) with scenarios {
-  seasons =
-    (before + [own] + after).map(season => season.map(outcome => outcome.name[..1]).join(""))
+  seasons = (before + [own] + after).map(season => letters_of(season))
   input = List.filled_by(seasons.size, at => "T{at}: {seasons[at]}\n").join("")
   (remarkable, unusual) = (min(one, other), max(one, other))
   (options, number, games) = match claimed {
