@@ -12,6 +12,22 @@ pub type Slack = Int where 0 <= it <= 3
 type Points = Int where 0 <= it <= 100
 pub type Claimed = wins(Length, slack: Slack) | unbeaten(Length)
 
+// The number that the claim opens with.
+fn Claimed.number(self) -> Int {
+  match self {
+    :unbeaten(games) => games
+    :wins(wins, _) => wins
+  }
+}
+
+// How many games in a row the claim speaks of.
+fn Claimed.games(self) -> Int {
+  match self {
+    :unbeaten(games) => games
+    :wins(wins, slack) => wins + slack
+  }
+}
+
 fn shows(letters: Str, claimed: Claimed) -> Bool {
   match claimed {
     :unbeaten(games) => letters.split('l').any(run => run.size >= games)
@@ -59,10 +75,10 @@ fn described(claimed: Claimed, number: Int) -> Text {
 // What a wide caption has to be, given the report that the same command printed without one.
 pub fn captioned_by_hand(report: Str) -> CommandResult {
   (_, some(sentence)) = report.cut_text("For air: ") else panic("a report has a sentence for air")
-  (verdict, some(rest)) = sentence.cut(':') else panic("a colon follows the wording")
+  (before_figure, some(rest)) = sentence.cut(':') else panic("a colon follows the wording")
   (_, some(figure)) = rest.trim_suffix(".\n").cut_text(" as well is ") else panic("it has a figure")
   CommandResult {
-    stdout: "{verdict}: {figure} league-wide, if teams are independent\n",
+    stdout: "{before_figure}: {figure} league-wide, if teams are independent\n",
     stderr: report.lines()
       .filter(line => line.starts_with("Caution"))
       .map(line => "{line}\n")
@@ -75,6 +91,100 @@ fn exactly(cases: Int, total: Int) -> Text {
   "  exactly {cases / divisor}/{total / divisor}"
 }
 
+// One use of the command: each team's season as letters, a claim for one team, and the thresholds.
+data Trial {
+  seasons: List<Text>,
+  claimant: Size,
+  claimed: Claimed,
+  remarkable: Points,
+  unusual: Points,
+}
+
+fn Trial.own_season(self) -> Str { @seasons[@claimant] }
+
+fn Trial.input(self) -> Text {
+  List.filled_by(@seasons.size, at => "T{at}: {@seasons[at]}\n").join("")
+}
+
+fn Trial.command(self) -> Text {
+  options = match @claimed {
+    :unbeaten(games) => "--unbeaten {games}"
+    :wins(wins, slack) => "--wins {wins} --within {wins + slack}"
+  }
+
+  "- t{@claimant} {options} --remarkable {@remarkable}% --unusual {@unusual}/100"
+}
+
+fn Trial.is_supported(self) -> Bool {
+  @own_season().size >= @claimed.games() and shows(@own_season(), @claimed)
+}
+
+// Returns in how many cases some team shows the claim, and how many cases there are.
+fn Trial.league_cases(self) -> (Int, Int) {
+  var total = 1, without = 1
+  for season in @seasons {
+    (qualifying, all) = counted_by_hand(season, @claimed)
+    total *= all
+    without *= all - qualifying
+  }
+
+  (total - without, total)
+}
+
+fn Trial.wording(self) -> Text {
+  (cases, total) = @league_cases()
+  if 100 * cases < @remarkable * total { return "looks remarkable" }
+  if 100 * cases < @unusual * total { "looks unusual" } else { "could well be chance" }
+}
+
+fn Trial.expect_odds(self, report: Str) {
+  (own_cases, own_total) = counted_by_hand(@own_season(), @claimed)
+  (cases, total) = @league_cases()
+  expect report.lines().filter(line => line.starts_with("  exactly")).join("\n")
+    == "{exactly(own_cases, own_total)}\n{exactly(cases, total)}"
+}
+
+fn Trial.expect_words(self, report: Str) {
+  subject = "{described(@claimed, @claimed.number())} for T{@claimant}"
+  best = described(@claimed, best_by_hand(@own_season(), @claimed))
+  expect report.starts_with("Claim: {subject}\nSupported: their best is {best}\n")
+  expect report.contains("remarkable below {@remarkable}%, unusual below {@unusual}/100\n")
+  expect report.contains("For air: {subject} {@wording()}: ")
+  expect report.contains(" this {@seasons.size}-team league ")
+}
+
+fn Trial.expect_cautions(self, report: Str) {
+  var cautions = List<Text>()
+  letters = @seasons.join("")
+  if letters.count("w") != letters.count("l") or letters.count("d") % 2 != 0 {
+    cautions.push(
+      "Caution: the teams' wins, draws and losses don't match up. If a team or a game is missing, the league-wide chance may be too low.\n"
+    )
+  }
+
+  (own_cases, own_total) = counted_by_hand(@own_season(), @claimed)
+  if own_cases == own_total {
+    cautions.push(
+      "Caution: T{@claimant} would have done this in any order of their results, so these odds can't judge the claim.\n"
+    )
+  }
+
+  expect report.contains("below {@unusual}/100\n{cautions.join("")}\nFor air: ")
+  expect report.count("Caution") == cautions.size
+}
+
+fn Trial.expect_table(self, report: Str) {
+  rows = report.lines()[4..].map(line => line.words().list().join(" "))
+  for at, season in @seasons {
+    totals = ["w", "d", "l"].map(letter => "{season.count(letter)}").join(" ")
+    (qualifying, all) = counted_by_hand(season, @claimed)
+    expect rows[at].starts_with("T{at} {totals} {best_by_hand(season, @claimed)} ")
+    expect rows[at].ends_with(" {qualifying} {all}")
+  }
+
+  expect rows[@seasons.size] == ""
+}
+
 test "the command agrees with going through every rearrangement" (
   before: Rivals,
   own: Season,
@@ -83,76 +193,26 @@ test "the command agrees with going through every rearrangement" (
   one: Points,
   other: Points,
 ) with scenarios {
-  seasons = (before + [own] + after).map(season => letters_of(season))
-  input = List.filled_by(seasons.size, at => "T{at}: {seasons[at]}\n").join("")
-  (remarkable, unusual) = (min(one, other), max(one, other))
-  (options, number, games) = match claimed {
-    :unbeaten(length) => ("--unbeaten {length}", Int(length), Int(length))
-    :wins(wins, slack) => ("--wins {wins} --within {wins + slack}", Int(wins), wins + slack)
-  }
-
-  var total = 1, without = 1
-  for season in seasons {
-    (qualifying, all) = counted_by_hand(season, claimed)
-    total *= all
-    without *= all - qualifying
-  }
-
-  cases = total - without
-  phrase = if 100 * cases < remarkable * total {
-    "looks remarkable"
-  } else if 100 * cases < unusual * total {
-    "looks unusual"
-  } else {
-    "could well be chance"
+  trial = Trial {
+    seasons: (before + [own] + after).map(season => letters_of(season)),
+    claimant: before.size,
+    claimed,
+    remarkable: min(one, other),
+    unusual: max(one, other),
   }
 
   with_tool(() => {
-    command = "- t{before.size} {options} --remarkable {remarkable}% --unusual {unusual}/100"
-    ran = run_command(command, input: input)
-    expect run_command("{command} --caption 200", input: input)
+    ran = run_command(trial.command(), input: trial.input())
+    expect run_command("{trial.command()} --caption 200", input: trial.input())
       == if ran.exit_code == 0 { captioned_by_hand(ran.stdout) } else { ran }
-    if own.size < games or not shows(seasons[before.size], claimed) {
+    if not trial.is_supported() {
       expect ran.exit_code == 1 and ran.stdout == ""
       return
     }
 
-    (own_cases, own_total) = counted_by_hand(seasons[before.size], claimed)
-    expect ran.stdout.lines().filter(line => line.starts_with("  exactly")).join("\n")
-      == "{exactly(own_cases, own_total)}\n{exactly(cases, total)}"
-
-    subject = "{described(claimed, number)} for T{before.size}"
-    best = described(claimed, best_by_hand(seasons[before.size], claimed))
-    expect ran.stdout.starts_with("Claim: {subject}\nSupported: their best is {best}\n")
-    expect ran.stdout.contains("remarkable below {remarkable}%, unusual below {unusual}/100\n")
-    expect ran.stdout.contains("For air: {subject} {phrase}: ")
-    expect ran.stdout.contains(" this {seasons.size}-team league ")
-
-    is_balanced = input.count("w") == input.count("l") and input.count("d") % 2 == 0
-    var cautions = List<Text>()
-    if not is_balanced {
-      cautions.push(
-        "Caution: the teams' wins, draws and losses don't match up. If a team or a game is missing, the league-wide chance may be too low.\n"
-      )
-    }
-
-    if own_cases == own_total {
-      cautions.push(
-        "Caution: T{before.size} would have done this in any order of their results, so these odds can't judge the claim.\n"
-      )
-    }
-
-    expect ran.stdout.contains("below {unusual}/100\n{cautions.join("")}\nFor air: ")
-    expect ran.stdout.count("Caution") == cautions.size
-
-    rows = ran.stdout.lines()[4..].map(line => line.words().list().join(" "))
-    for at, season in seasons {
-      totals = ["w", "d", "l"].map(letter => "{season.count(letter)}").join(" ")
-      (qualifying, all) = counted_by_hand(season, claimed)
-      expect rows[at].starts_with("T{at} {totals} {best_by_hand(season, claimed)} ")
-      expect rows[at].ends_with(" {qualifying} {all}")
-    }
-
-    expect rows[seasons.size] == ""
+    trial.expect_odds(ran.stdout)
+    trial.expect_words(ran.stdout)
+    trial.expect_cautions(ran.stdout)
+    trial.expect_table(ran.stdout)
   })
 }
