@@ -21,22 +21,6 @@ fn Listed.clubs(self) -> [Int; 2] {
   if @is_reversed { [other, one] } else { [one, other] }
 }
 
-// Returns the day and the letter of each of a club's counted games.
-fn games_by_hand(listing: [Listed], club: Int, until: Day?, ground: Ground?) -> List<(Int, Text)> {
-  var games = List<(Int, Text)>()
-  for day in 1..=(until else 4) {
-    for listed in listing.filter(each => each.day == day) {
-      (home_goals, away_goals) = listed.goals else continue
-      [home, away] = listed.clubs()
-      lead = (home_goals - away_goals).sign()
-      if home == club and ground != :away { games.push((day, ["l", "d", "w"][1 + lead])) }
-      if away == club and ground != :home { games.push((day, ["l", "d", "w"][1 - lead])) }
-    }
-  }
-
-  games
-}
-
 // Returns the line for the latest stretch that shows the claim, and the longest if it's a run.
 fn when_by_hand(games: [(Int, Text)], claimed: Claimed) -> Text {
   letters = games.map(game => game.1).join("")
@@ -64,9 +48,12 @@ fn when_by_hand(games: [(Int, Text)], claimed: Claimed) -> Text {
   line
 }
 
-fn csv_of(listing: [Listed]) -> Text {
+// A file of matches, and the desk's choice of which to count.
+data Sheet { listing: Listing, until: Day?, ground: Ground? }
+
+fn Sheet.csv(self) -> Text {
   var text = "game,{headings}"
-  for at, listed in listing {
+  for at, listed in @listing {
     [home, away] = listed.clubs()
     score = listed.goals.map(goals => "{goals.0},{goals.1}") else ","
     text.add("{at},2026-08-0{listed.day},Club {home},Club {away},{score}\n")
@@ -75,73 +62,111 @@ fn csv_of(listing: [Listed]) -> Text {
   text
 }
 
-test "matches give the report that the same games do as letters" (
-  listing: Listing,
-  until: Day?,
-  ground: Ground?,
-) with scenarios {
-  named = listing.flat_map(listed => listed.clubs())
-  clubs = Set.of(named).keys()
+fn Sheet.options(self) -> Text {
+  "--matches"
+    + (@until.map(day => " --until 2026-08-0{day}") else "")
+    + (@ground.map(each => " --venue {each.name}") else "")
+}
+
+// Each club as often as a row names it, in the file's order.
+fn Sheet.named(self) -> List<Int> { @listing.flat_map(listed => listed.clubs()) }
+
+// Returns the day and the letter of each of a club's counted games.
+fn Sheet.games_of(self, club: Int) -> List<(Int, Text)> {
+  var games = List<(Int, Text)>()
+  for day in 1..=(@until else 4) {
+    for listed in @listing.filter(each => each.day == day) {
+      (home_goals, away_goals) = listed.goals else continue
+      [home, away] = listed.clubs()
+      lead = (home_goals - away_goals).sign()
+      if home == club and @ground != :away { games.push((day, ["l", "d", "w"][1 + lead])) }
+      if away == club and @ground != :home { games.push((day, ["l", "d", "w"][1 - lead])) }
+    }
+  }
+
+  games
+}
+
+fn Sheet.as_letters(self) -> Text {
   var letters = ""
-  for club in clubs {
-    games = games_by_hand(listing, club, until, ground)
+  for club in Set.of(@named()) {
+    games = @games_of(club)
     if games.size > 0 {
       letters.add("Club {club}: {games.map(game => game.1).join("")}\n")
     }
   }
 
-  unplayed = listing.count(listed => listed.goals is none)
-  later = listing.count(listed => listed.goals is not none and listed.day > (until else 4))
-  numbers = "{listing.size - unplayed - later} counted, {unplayed} unplayed, {later} later"
+  letters
+}
+
+fn Sheet.matches_line(self) -> Text {
+  unplayed = @listing.count(listed => listed.goals is none)
+  later = @listing.count(listed => listed.goals is not none and listed.day > (@until else 4))
+  "Matches: {@listing.size - unplayed - later} counted, {unplayed} unplayed, {later} later"
+}
+
+fn Sheet.spelling_caution(self) -> Text {
+  named = @named()
+  clubs = Set.of(named).keys()
   rows = clubs.map(club => named.count(each => each == club))
   rare = clubs
     .filter(club => rows.any(most => 2 * named.count(each => each == club) < most))
     .map(club => "Club {club}")
+  if rare.is_empty() { return "" }
+  "Caution: few matches for {rare.join(", ")}. Check the spelling.\n"
+}
 
-  own = games_by_hand(listing, 0, until, ground)
-  choice = (until.map(day => " --until 2026-08-0{day}") else "")
-    + (ground.map(each => " --venue {each.name}") else "")
-  place = if ground is none { "" } else if ground == :home { " at home" } else { " away from home" }
+// What the report from matches has to be, given the one from the same games as letters.
+fn Sheet.report(self, from_letters: Str, when: Str) -> Text {
+  place = match @ground {
+    none => ""
+    some(:home) => " at home"
+    some(:away) => " away from home"
+  }
+
+  var lines = from_letters.replace(" for Club 0", "{place} for Club 0")
+    .lines()
+    .filter(line => not line.starts_with("Caution: the teams'"))
+    .map(line => "{line}\n")
+  lines[1] = "{lines[1].trim()}{place}\n{when}\n{@matches_line()}\n"
+  thresholds = lines.find_where(line => line.starts_with("Thresholds")) else panic("it has them")
+  lines.insert(thresholds + 1, @spelling_caution())
+  lines.join("")
+}
+
+// Makes one claim for Club 0: for a report, for a caption and with --current.
+fn Sheet.expect_answers(self, claimed: Claimed, claim_options: Str) {
+  on_letters = "- 'Club 0' {claim_options}"
+  on_matches = "{on_letters} {@options()}"
+  ran = run_command(on_matches, input: @csv())
+  when = when_by_hand(@games_of(0), claimed)
+  if when.is_empty() {
+    expect ran.stdout == "" and ran.exit_code == if @named().has(0) { 1 } else { 2 }
+    return
+  }
+
+  from_letters = run_command(on_letters, input: @as_letters()).stdout
+  expect ran == CommandResult { stdout: @report(from_letters, when) }
+  expect run_command("{on_matches} --caption 200", input: @csv()) == captioned_by_hand(ran.stdout)
+
+  current = run_command("{on_matches} --current", input: @csv())
+  if when.ends_with("still going") {
+    expect current == ran
+  } else {
+    expect current.exit_code == 1 and current.stdout == ""
+  }
+}
+
+test "matches give the report that the same games do as letters" (
+  listing: Listing,
+  until: Day?,
+  ground: Ground?,
+) with scenarios {
+  sheet = Sheet { listing, until, ground }
   with_tool(() => {
-    for (claimed, options) in [
-      (Claimed.wins(1, 0), "--wins 1"),
-      (Claimed.wins(2, 0), "--wins 2 --within 2"),
-      (Claimed.wins(1, 2), "--wins 1 --within 3"),
-      (Claimed.unbeaten(2), "--unbeaten 2"),
-    ] {
-      command = "- 'Club 0' {options}"
-      ran = run_command("{command} --matches{choice}", input: csv_of(listing))
-      when = when_by_hand(own, claimed)
-      if when.is_empty() {
-        expect ran.stdout == "" and ran.exit_code == if named.has(0) { 1 } else { 2 }
-        continue
-      }
-
-      by_hand =
-        run_command(command, input: letters).stdout.replace(" for Club 0", "{place} for Club 0")
-      var expected = by_hand.lines()
-        .filter(line => not line.starts_with("Caution: the teams'"))
-        .map(line => "{line}\n")
-      expected[1] = "{expected[1].trim()}{place}\n{when}\nMatches: {numbers}\n"
-      if rare.size > 0 {
-        expected.insert(
-          1
-            + (expected.find_where(line => line.starts_with("Thresholds"))
-              else panic("it has them")),
-          "Caution: few matches for {rare.join(", ")}. Check the spelling.\n",
-        )
-      }
-
-      expect ran == CommandResult { stdout: expected.join("") }
-      expect run_command("{command} --matches{choice} --caption 200", input: csv_of(listing))
-        == captioned_by_hand(ran.stdout)
-
-      current = run_command("{command} --matches{choice} --current", input: csv_of(listing))
-      if when.ends_with("still going") {
-        expect current == ran
-      } else {
-        expect current.exit_code == 1 and current.stdout == ""
-      }
-    }
+    sheet.expect_answers(:wins(1, 0), "--wins 1")
+    sheet.expect_answers(:wins(2, 0), "--wins 2 --within 2")
+    sheet.expect_answers(:wins(1, 2), "--wins 1 --within 3")
+    sheet.expect_answers(:unbeaten(2), "--unbeaten 2")
   })
 }
