@@ -25,3 +25,6 @@ pub fn default_thresholds() -> Thresholds {
 }
 
 pub const headings = "date,home_team,away_team,home_score,away_score\n"
+
+pub const stray_quote =
+  "a quote may be stray, since what's quoted has a line break and a whole row's commas"

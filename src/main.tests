@@ -67,6 +67,33 @@ test "the wording follows the thresholds by the league's chance, and not the tea
   })
 }
 
+test "untidy letters, with a chance that's exactly on a threshold" with scenarios {
+  input = "\u{feff}# Autumn: week 5\r\nRovers: w, w, w, d, l\r\n\r\n# Town: WWWW\r\n"
+    + "\u{feff}  City\u{200e} :\tLL DWW\r\nAthletic: LWLL"
+  expected = """
+    Claim: 3 games unbeaten for City
+    Supported: their best is 3 games unbeaten
+
+    Team      W  D  L  Best  Chance     Qualifying  Rearrangements
+    Rovers    3  1  1     4  about 80%          16              20
+    City      2  1  2     3  about 30%           9              30
+    Athletic  1  0  3     1  zero                0               4
+
+    City alone: about 30%
+      exactly 3/10
+    League-wide, assuming that teams are independent: about 86%
+      exactly 43/50
+    Thresholds for the league-wide chance: remarkable below 43/50, unusual below 86.5%
+
+    For air: 3 games unbeaten for City looks unusual: if each team's results came in a random order, and assuming that teams are independent, the chance that some team in this 3-team league would do at least as well is about 86%.
+
+    """
+  with_tool(() => {
+    expect run_command("- CITY --unbeaten 3 --remarkable 43/50 --unusual 86.5%", input: input)
+      == CommandResult { stdout: expected }
+  })
+}
+
 test "results that can't be a whole league get a caution, just above the sentence" with scenarios {
   with_tool(() => {
     report = run_command("- Rovers --wins 3", input: "Rovers: WWWDL").stdout
@@ -190,6 +217,8 @@ test "a mistake in the results" with scenarios {
       == stopped(2, "line 2: '?' is not a result: use W, D or L")
     expect run_command("- City --wins 1", input: "# Nothing yet")
       == stopped(2, "the results have no teams")
+    expect run_command("- Rovers --wins 2", input: "Rovers: WWL\n# West\rCity: LLW\n")
+      == stopped(2, "line 2: this has a line break that isn't LF or CR LF")
 
     write_file("latin1", concat(["Atl", [u8(0xe9)], "tico: W"]))
     expect run_command("latin1 City --wins 1") == stopped(2, "the results aren't UTF-8 text")

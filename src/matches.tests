@@ -1,4 +1,4 @@
-import ./helpers { headings }
+import ./helpers { headings, stray_quote }
 
 const first_match = "2026-08-01,Rovers,City,2,0\n"
 
@@ -102,8 +102,6 @@ test "the lines inside a value are counted, and the first mistake is the one tha
   }
 }
 
-const stray = "a quote may be stray, since what's quoted has a line break and a whole row's commas"
-
 // The headings and three matches, with a note in each of the columns before and after.
 fn sheet(before: Size, after: Size) -> List<List<Text>> {
   lines = headings.lines() + ["2026-08-01,A,B,1,0", "2026-08-08,B,A,1,0", "2026-08-15,A,B,,"]
@@ -123,7 +121,7 @@ test "ditto marks in any rows of any column are told by the first of those rows"
       var rows = copy plain
       for row in dittoed { rows[row][column] = ditto }
       expect mistake_in(rows.map(cells => cells.join(",")).join(ending))
-        == "line {1 + dittoed[0] * ending.count("\n")}: {stray}"
+        == "line {1 + dittoed[0] * ending.count("\n")}: {stray_quote}"
     }
   }
 }
@@ -136,7 +134,7 @@ test "ditto marks in three columns side by side don't swallow a match" {
     2026-08-15,Rovers,City,0,1,",","
     2026-08-22,Rovers,City,1,0,Park,Ames,League
     """
-  expect mistake_in(listed) == "line 3: {stray}"
+  expect mistake_in(listed) == "line 3: {stray_quote}"
 }
 
 test "however ditto marks are spread over the notes, no match vanishes" {
@@ -168,7 +166,7 @@ test "a value in any row is a mistake just if it has a line break and a row's co
     rows[row][5] = "\"rain{gap}and{", sun".repeat(commas)}\""
     is_stray = gap != " " and gap != "\t" and commas >= 4 + notes
     expect mistake_in(rows.map(cells => cells.join(",")).join("\n"))
-      == if is_stray { "line {row + 1}: {stray}" } else { "none" }
+      == if is_stray { "line {row + 1}: {stray_quote}" } else { "none" }
   }
 }
 

@@ -1,6 +1,6 @@
 // The whole command, working from a list of matches.
 import server/scenarios { CommandResult, run_command }
-import ../helpers { headings }
+import ../helpers { headings, stray_quote }
 import ../main { stopped, with_tool }
 
 const seven_rounds = """
@@ -126,6 +126,42 @@ test "a name that may be misspelled gets a caution" with scenarios {
   })
 }
 
+test "the caution on spelling comes before the one that the odds can't judge" with scenarios {
+  listed = """
+    date,home_team,away_team,home_score,away_score
+    2026-08-01,Rovers,City,2,0
+    2026-08-08,City,Rovres,1,0
+    2026-08-15,Rovers,City,1,0
+
+    """
+  expected = """
+    Claim: 2 wins in a row for Rovers
+    Supported: their best is 2 wins in a row
+    When: 2026-08-01 to 2026-08-15, still going
+    Matches: 3 counted, 0 unplayed, 0 later
+
+    Team    W  D  L  Best  Chance  Qualifying  Rearrangements
+    Rovers  2  0  0     2  100%             1               1
+    City    1  0  2     1  zero             0               3
+    Rovres  0  0  1     0  zero             0               1
+
+    Rovers alone: 100%
+      exactly 1/1
+    League-wide, assuming that teams are independent: 100%
+      exactly 1/1
+    Thresholds for the league-wide chance: remarkable below 1%, unusual below 10%
+    Caution: few matches for Rovres. Check the spelling.
+    Caution: Rovers would have done this in any order of their results, so these odds can't judge the claim.
+
+    For air: 2 wins in a row for Rovers could well be chance: if each team's results came in a random order, and assuming that teams are independent, the chance that some team in this 3-team league would do at least as well is 100%.
+
+    """
+  with_tool(() => {
+    expect run_command("- Rovers --matches --wins 2", input: listed)
+      == CommandResult { stdout: expected }
+  })
+}
+
 test "a spreadsheet's empty rows are passed over" with scenarios {
   rows = [
     ",,,,",
@@ -189,10 +225,22 @@ test "ditto marks don't swallow the match between them" with scenarios {
 
     """
   with_tool(() => {
-    expect run_command("- Rovers --matches --wins 3 --current", input: listed) == stopped(
-      2,
-      "line 3: a quote may be stray, since what's quoted has a line break and a whole row's commas",
-    )
+    expect run_command("- Rovers --matches --wins 3 --current", input: listed)
+      == stopped(2, "line 3: {stray_quote}")
+  })
+}
+
+test "nor do ditto marks in three columns, in a file from Windows" with scenarios {
+  rows = [
+    "date,home_team,away_team,home_score,away_score,ground,referee,cup",
+    "2026-08-01,Rovers,City,1,0,Park,Ames,League",
+    `2026-08-08,Rovers,City,1,0,",","`,
+    `2026-08-15,Rovers,City,0,1,",","`,
+    "2026-08-22,Rovers,City,1,0,Park,Ames,League",
+  ]
+  with_tool(() => {
+    expect run_command("- Rovers --matches --wins 3", input: rows.join("\r\n") + "\r\n")
+      == stopped(2, "line 3: {stray_quote}")
   })
 }
 
@@ -277,6 +325,52 @@ test "an unbeaten run at home" with scenarios {
   })
 }
 
+test "a current hot spell away from home, until a day" with scenarios {
+  listed = """
+    date,home_team,away_team,home_score,away_score
+    2026-07-18,City,Rovers,3,0
+    2026-07-25,Town,Rovers,1,0
+    2026-08-01,City,Rovers,0,1
+    2026-08-04,Rovers,City,0,2
+    2026-08-08,Town,Rovers,2,0
+    2026-08-11,City,Town,1,1
+    2026-08-15,City,Rovers,1,1
+    2026-08-18,Town,City,0,1
+    2026-08-22,Town,Rovers,0,3
+    2026-08-25,Rovers,Town,1,0
+    2026-08-29,City,Rovers,2,2
+    2026-09-01,Town,City,3,0
+    2026-09-05,Town,Rovers,1,2
+    2026-09-12,City,Rovers,4,0
+    2026-09-19,Rovers,Town,,
+
+    """
+  expected = """
+    Claim: 2 wins in 3 games away from home for Rovers
+    Supported: their best is 2 wins in 3 games away from home
+    When: 2026-08-22 to 2026-09-05, still going
+    Matches: 13 counted, 1 unplayed, 1 later
+
+    Team    W  D  L  Best  Chance     Qualifying  Rearrangements
+    City    2  0  1     2  100%                3               3
+    Rovers  3  2  3     2  about 93%         520             560
+    Town    0  1  1     0  zero                0               2
+
+    Rovers alone: about 93%
+      exactly 13/14
+    League-wide, assuming that teams are independent: 100%
+      exactly 1/1
+    Thresholds for the league-wide chance: remarkable below 1%, unusual below 10%
+
+    For air: 2 wins in 3 games away from home for Rovers could well be chance: if each team's results came in a random order, and assuming that teams are independent, the chance that some team in this 3-team league would do at least as well is 100%.
+
+    """
+  options = "--matches --wins 2 --within 3 --venue away --until 2026-09-05 --current"
+  with_tool(() => {
+    expect run_command("- Rovers {options}", input: listed) == CommandResult { stdout: expected }
+  })
+}
+
 test "a refusal names the venue" with scenarios {
   (claimed, reason) = each(
     (
@@ -299,13 +393,20 @@ test "a refusal names the venue" with scenarios {
 }
 
 test "the message about memory names the venue" with scenarios {
-  rows = List.filled_by(162, at => "2026-08-01,Sox,Cubs,{at},{if at < 100 { 0 } else { 999 }}\n")
+  on_one_day =
+    List.filled_by(162, at => "2026-08-01,Sox,Cubs,{at},{if at < 100 { 0 } else { 999 }}\n")
+  over_six_months = List.filled_by(162, at => {
+    date = "2026-0{4 + at / 27}-{(1 + at % 27).zero_pad(2)}"
+    "{date},Sox,Cubs,{if at < 100 { 2 } else { 0 }},1\n"
+  })
+
+  rows = each(on_one_day, over_six_months)
   with_tool(() => {
     ran = run_command(
       "- Sox --matches --venue home --wins 30 --within 40",
       input: headings + rows.join(""),
     )
-    expect ran.exit_code == 4
+    expect ran.exit_code == 4 and ran.stdout == ""
     expect ran.stderr.starts_with("streak: the results show 30 wins in 40 games at home, but ")
   })
 }

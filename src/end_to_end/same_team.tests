@@ -111,6 +111,25 @@ test "a name with any apostrophe or hyphen is printed as it's first spelled" wit
   })
 }
 
+test "a team with no counted game is found by any spelling, and named as the file does"
+    with scenarios {
+  listed = "{headings}2026-08-01,Rovers,City,1,0\n2026-08-08,St Mary’s,City,,\n"
+  with_tool(() => {
+    expect run_command("- \"st\tmary's\u{200e}\" --matches --wins 1", input: listed) == stopped(
+      1,
+      "refused: the results don't show 1 win in a row for St Mary’s: they have no counted game",
+    )
+  })
+}
+
+test "an unknown team and the teams from letters are printed without control characters"
+    with scenarios {
+  with_tool(() => {
+    expect run_command("- 'Old\tTown\u{200e}' --wins 2", input: "Mill\tLane: WWL\nCity: LLW\n")
+      == stopped(2, "no team is called Old Town. The teams are Mill Lane, City")
+  })
+}
+
 test "a line with no visible name is a mistake, and not a third team" with scenarios {
   input = "Rovers: WWLL\nCity: LLWW\n\u{200b}: WWLL\n"
   with_tool(() => {
