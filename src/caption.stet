@@ -1,6 +1,6 @@
 // One line for on-screen graphics, where space is fixed.
 import ./assessment { Assessment }
-import ./league { has_no_controls }
+import ./characters { has_no_controls }
 import ./report
 import ./rounding
 import ./schedule { Venue }

@@ -2,6 +2,7 @@
 // "Harbour Town: WWDLW" for each team, with its oldest result first.
 import printf
 import unicode
+import ./characters { has_line_break, has_no_controls, is_line_break, is_one_line }
 
 // A file may start with one, so any line may if several files were joined.
 const byte_order_mark = "\u{feff}"
@@ -54,13 +55,6 @@ pub fn InvalidLine.message(self) -> Text {
   }
 
   "line {@line_number}: {explanation}"
-}
-
-// Whether an editor could show this as more than one line.
-spec fn has_line_break(line: Str) -> Bool {
-  any letter in line.chars.remaining() {
-    letter is '\u{b}' | '\u{c}' | '\r' | '\u{85}' | '\u{2028}' | '\u{2029}'
-  }
 }
 
 // Whether a line can't be meant as a team: it's blank, or it's a comment that hides no other line.
@@ -184,12 +178,6 @@ fn is_comment(line: Str) -> Bool {
   (rest.get(0) is some(' ' | '\t' | '#') or not line.has(':')) and is_one_line(line)
 }
 
-pub fn is_one_line(line: Str) -> Bool {
-  claim result == not has_line_break(line)
-
-  line.char_list().all(letter => letter is not '\u{b}'..='\r' | '\u{85}' | '\u{2028}' | '\u{2029}')
-}
-
 fn parse_team(line: Str) -> Team {
   claim succeeds == is_well_formed(line)
   claim if succeeds { result.is_on(line) }
@@ -227,11 +215,6 @@ fn parse_results(letters: [Char]) -> List<Outcome> {
   results
 }
 
-// Whether this has none of ASCII's control characters, which include LF and CR.
-pub spec fn has_no_controls(text: [u8]) -> Bool {
-  every byte in text { byte >= ' ' and byte != 127 }
-}
-
 pub fn printable_name(typed: Str) -> Text {
   claim has_no_controls(result)
   claim result == unicode.trim(typed)
@@ -249,8 +232,8 @@ pub fn printable_name(typed: Str) -> Text {
 
 // A tab or a line break is a space, and other control characters and direction marks are left out.
 fn printed_as(letter: Char) -> Char? {
+  if letter == '\t' or is_line_break(letter) { return ' ' }
   match letter {
-    '\t'..='\r' | '\u{85}' | '\u{2028}' | '\u{2029}' => ' '
     '\u{0}'..='\u{1f}' | '\u{7f}'..='\u{9f}' => none
     '\u{61c}' | '\u{200e}' | '\u{200f}' | '\u{202a}'..='\u{202e}' | '\u{2066}'..='\u{2069}' => none
     else => letter

@@ -7,6 +7,7 @@ import system
 import time { Date }
 import ./assessment { Assessment }
 import ./caption { Width }
+import ./characters { has_no_controls }
 import ./desk { Threshold, Thresholds }
 import ./feat { Feat, Games, is_current }
 import ./league { Team }
@@ -140,7 +141,7 @@ fn read_league(options: Options) -> Results {
   }
 
   claim if succeeds {
-    every team in result.teams { league.has_no_controls(team.name) }
+    every team in result.teams { has_no_controls(team.name) }
   }
 
   // No team is nameless, whichever way the results were entered.
@@ -231,7 +232,7 @@ spec fn is_output(
     printed == line.bytes + "\n".bytes
       and caption.is_caption_on(line, assessed, options.venue, width)
       and line.char_count() <= width
-      and league.has_no_controls(line)
+      and has_no_controls(line)
   }
 }
 
@@ -239,7 +240,7 @@ spec fn is_output(
 // here.
 fn present(assessed: Assessment, options: Options, source: Schedule?) -> Text {
   proved require if source is some(schedule) { schedule.has_league(assessed.subject.teams) }
-  proved require league.has_no_controls(assessed.subject.teams[assessed.subject.claimant].name)
+  proved require has_no_controls(assessed.subject.teams[assessed.subject.claimant].name)
   claim is_output(result, assessed, options, source)
 
   width = options.caption else return report.text(assessed, source)

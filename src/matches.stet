@@ -3,12 +3,13 @@ import big { Nat }
 import csv
 import time { Date, date_text }
 import unicode
+import ./characters { has_no_controls, is_one_line }
 import ./league
 
 // A team's name as one row spells it. Two names are the same team if they have the same key.
 pub type Name { pub readonly spelling: Text, pub readonly key: Text }
   claim @key == league.key_of(@spelling)
-  claim league.has_no_controls(@spelling)
+  claim has_no_controls(@spelling)
 
 pub fn Name.new(typed: Str) -> Name {
   spelling = league.printable_name(typed)
@@ -169,7 +170,7 @@ fn is_between_dittos(value: Str) -> Bool {
 }
 
 fn could_hide_row(value: Str, columns: Size) -> Bool {
-  value.count(",") >= columns - 1 and (value.has('\n') or not league.is_one_line(value))
+  value.count(",") >= columns - 1 and not is_one_line(value)
 }
 
 fn matches_in(rows: [Row]) -> List<Match> {

@@ -1,5 +1,6 @@
 // Works out a league's results from its list of matches.
 import time { Date, epoch_day }
+import ./characters { has_no_controls }
 import ./league { Outcome, Team }
 import ./matches { Match, Name, Score }
 
@@ -187,7 +188,7 @@ pub spec fn Schedule.has_league(self, teams: [Team]) -> Bool {
 // Returns the league, which is the teams that have a counted game.
 pub fn Schedule.teams(self) -> List<Team> {
   claim @has_league(result)
-  claim every team in result { league.has_no_controls(team.name) }
+  claim every team in result { has_no_controls(team.name) }
 
   @names_in_league().map(name => @team_of(name))
 }
