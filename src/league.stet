@@ -1,8 +1,8 @@
 // A league's results, and the text that the desk enters them in: a line such as
 // "Harbour Town: WWDLW" for each team, with its oldest result first.
-import printf
 import unicode
-import ./characters { has_line_break, has_no_controls, is_line_break, is_one_line }
+import ./characters { has_line_break, is_one_line }
+import ./team_name { key_of, printable_name }
 
 // A file may start with one, so any line may if several files were joined.
 const byte_order_mark = "\u{feff}"
@@ -213,50 +213,6 @@ fn parse_results(letters: [Char]) -> List<Outcome> {
   }
 
   results
-}
-
-pub fn printable_name(typed: Str) -> Text {
-  claim has_no_controls(result)
-  claim result == unicode.trim(typed)
-    or unicode.trim(typed).chars.remaining().any(letter => letter.is_unsafe_to_print())
-
-  var name: Text = unicode.trim(typed)
-  if name.chars.any(letter => letter.is_unsafe_to_print()) {
-    letters = name.replace("\r\n", "\n").char_list().filter_map(letter => printed_as(letter))
-    name = unicode.trim(Text.from_chars(letters))
-  }
-
-  // The code points that stand for bytes which aren't UTF-8 are still unsafe to print.
-  printf.replace_control_chars(name)
-}
-
-// A tab or a line break is a space, and other control characters and direction marks are left out.
-fn printed_as(letter: Char) -> Char? {
-  if letter == '\t' or is_line_break(letter) { return ' ' }
-  match letter {
-    '\u{0}'..='\u{1f}' | '\u{7f}'..='\u{9f}' => none
-    '\u{61c}' | '\u{200e}' | '\u{200f}' | '\u{202a}'..='\u{202e}' | '\u{2066}'..='\u{2069}' => none
-    else => letter
-  }
-}
-
-// Printable names that read the same have the same key, whatever their capitals, spacing, unseen
-// characters and kinds of apostrophe and hyphen.
-pub fn key_of(name: Str) -> Text {
-  seen =
-    Text.from_chars(name.char_list().filter(letter => not unicode.is_default_ignorable(letter)))
-  folded = unicode.name_key(unicode.words(seen).join(" "))
-
-  // The marks come last, since folding U+0149 gives an apostrophe.
-  Text.from_chars(folded.char_list().map(letter => compared_as(letter)))
-}
-
-fn compared_as(letter: Char) -> Char {
-  match letter {
-    '\u{2018}' | '\u{2019}' | '\u{2bb}' | '\u{2bc}' => '\''
-    '\u{2010}'..='\u{2015}' | '\u{2212}' => '-'
-    else => letter
-  }
 }
 
 pub spec fn Team.is_called(self, name: Str) -> Bool {

@@ -58,27 +58,9 @@ test "a team is not lost in a comment or a name that ends at a bare CR" {
   expect parse("Rovers: WL\nTown WW\rCity: WW") fails InvalidLine { line_number: 2, .. }
 }
 
-test "a name can't send commands to the terminal" {
-  expect parse("A\u{1b}[2J: W")[0].name == "A[2J"
-}
-
-test "a team is found by its whole name, in any case" {
-  teams = parse("Rovers: W\nAtlético: L")
-  expect find(teams, "ATLÉTICO") == 1
-  expect find(teams, "Rove") is none
-}
-
 test "two files that each start with a byte order mark can be joined" {
   teams = parse("\u{feff}Rovers: W\r\n\u{feff}City: L\r\n")
   expect find(teams, "City") == 1
-}
-
-test "a name that was pasted with a no-break space is the one that is typed" {
-  expect find(parse("Mill\u{a0}Lane: W"), "Mill Lane") == 0
-  expect parse("Mill Lane: W\nMill\u{a0}Lane: W") fails InvalidLine {
-    line_number: 2,
-    mistake: :repeated_team(_),
-  }
 }
 
 test "files that are joined are read as they would be apart" {
@@ -86,65 +68,6 @@ test "files that are joined are read as they would be apart" {
   first_line = each("", "# West", "# Town: D", "Town: D")
   (east, west) = ("{mark}Rovers: W\r\n", "{mark}{first_line}\r\nCity: L\r\n")
   expect parse(east + west) == parse(east) + parse(west)
-}
-
-const line_breaks = "\n\u{b}\u{c}\r\u{85}\u{2028}\u{2029}"
-
-// Every character that's a space, a control character or can't be seen.
-fn unseen_letters() -> List<Char> {
-  var letters = List<Char>()
-  for code in 0..=0x10ffff {
-    letter = Char.of(u32(code)) else continue
-    is_unseen = letter.is_space() or unicode.is_default_ignorable(letter)
-    if is_unseen or unicode.category(letter).label == "Cc" { letters.push(letter) }
-  }
-
-  letters
-}
-
-test "names that read the same are one team" {
-  for unseen in unseen_letters() {
-    inside = if unseen.is_space() { "Mill{unseen}Lane" } else { "Mi{unseen}ll Lane" }
-    for name in [inside, "Mill {unseen} Lane", "{unseen} Mill Lane {unseen}"] {
-      expect find(parse("MillLane: D\nMill Lane: W"), name) == 1
-      if line_breaks.char_list().has(unseen) {
-        expect parse("{name}: W") fails InvalidLine { .. }
-        continue
-      }
-
-      expect find(parse("MillLane: D\n{name}: W"), "Mill Lane") == 1
-      expect parse("{name}: W\nMill Lane: W") fails InvalidLine { mistake: :repeated_team(_), .. }
-    }
-  }
-}
-
-test "a name of only spaces and characters that make no difference is no name" {
-  for unseen in unseen_letters().filter(letter => not line_breaks.char_list().has(letter)) {
-    for name in ["{unseen}", "{unseen} \u{200b}\t{unseen}"] {
-      expect parse("Rovers: W\n{name}: L") fails InvalidLine { line_number: 2, mistake: :no_name }
-    }
-  }
-}
-
-// Returns the code point of each character that can take the mark's place in a team's name.
-fn stand_ins_for(mark: Char) -> List<Int> {
-  teams = parse("A{mark}B: W")
-  var codes = List<Int>()
-  for code in 0..=0xffff {
-    letter = Char.of(u32(code)) else continue
-    if find(teams, "A{letter}B") is not none { codes.push(code) }
-  }
-
-  codes
-}
-
-test "just the listed marks are an apostrophe or a hyphen, and other look-alikes differ" {
-  expect stand_ins_for('\'') == [0x27, 0x2bb, 0x2bc, 0x2018, 0x2019]
-  expect stand_ins_for('-') == [0x2d, 0x2010, 0x2011, 0x2012, 0x2013, 0x2014, 0x2015, 0x2212]
-}
-
-test "a letter whose capital has an apostrophe still matches it" {
-  expect find(parse("\u{149} Span: W"), unicode.upper("\u{149} Span")) == 0
 }
 
 test "results are read in order, and add up to the totals" (first: Outcome, rest: List<Outcome>) {

@@ -11,10 +11,11 @@ import ./characters { has_no_controls }
 import ./desk { Threshold, Thresholds }
 import ./feat { Feat, Games, is_current }
 import ./league { Team }
-import ./matches { Name }
+import ./matches
 import ./rearrangements
 import ./report
 import ./schedule { Schedule, Venue }
+import ./team_name { Name }
 
 // Gives the exact chance of a streak or a hot spell, in a team's season and anywhere in its league.
 // FILE has a line such as "Rovers: WWDLW" for each team. Use - for standard input.
@@ -146,7 +147,7 @@ fn read_league(options: Options) -> Results {
 
   // No team is nameless, whichever way the results were entered.
   claim if succeeds {
-    every team in result.teams { league.key_of(team.name).size > 0 }
+    every team in result.teams { team_name.key_of(team.name).size > 0 }
   }
 
   claim if fails {
@@ -176,7 +177,7 @@ fn read_league(options: Options) -> Results {
 fn missing_team(results: Results, asked: Str, claimed: Feat) -> Stop {
   claim (result.trouble == :refused)
     == (results.schedule is some(schedule)
-      and schedule.names_team(league.key_of(league.printable_name(asked))))
+      and schedule.names_team(team_name.key_of(team_name.printable_name(asked))))
 
   schedule = results.schedule else return unknown_team(asked, results.teams.map(team => team.name))
   (names, key) = (schedule.names(), Name(asked).key)
@@ -189,7 +190,7 @@ fn missing_team(results: Results, asked: Str, claimed: Feat) -> Stop {
 }
 
 fn unknown_team(asked: Str, names: [Text]) -> Stop {
-  bad_input("no team is called {league.printable_name(asked)}. The teams are {names.join(", ")}")
+  bad_input("no team is called {team_name.printable_name(asked)}. The teams are {names.join(", ")}")
 }
 
 // A long window can need more memory than any machine has. With a minute to check, the desk is

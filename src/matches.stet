@@ -3,18 +3,8 @@ import big { Nat }
 import csv
 import time { Date, date_text }
 import unicode
-import ./characters { has_no_controls, is_one_line }
-import ./league
-
-// A team's name as one row spells it. Two names are the same team if they have the same key.
-pub type Name { pub readonly spelling: Text, pub readonly key: Text }
-  claim @key == league.key_of(@spelling)
-  claim has_no_controls(@spelling)
-
-pub fn Name.new(typed: Str) -> Name {
-  spelling = league.printable_name(typed)
-  Name { spelling, key: league.key_of(spelling) }
-}
+import ./characters { is_one_line }
+import ./team_name { Name }
 
 pub data Score { home: Nat, away: Nat }
 
@@ -88,8 +78,8 @@ spec fn Match.is_in(self, cells: [Text], headings: [Text]) -> Bool {
     and cell_under("home_score", headings, cells) is some(home_score)
     and cell_under("away_score", headings, cells) is some(away_score)
     and unicode.trim(date) == date_text(@date)
-    and @home.spelling == league.printable_name(home)
-    and @away.spelling == league.printable_name(away)
+    and @home.spelling == team_name.printable_name(home)
+    and @away.spelling == team_name.printable_name(away)
     and is_score(@score, unicode.trim(home_score), unicode.trim(away_score))
 }
 

@@ -1,11 +1,12 @@
 import ./helpers { headings, stray_quote }
 
-const first_match = "2026-08-01,Rovers,City,2,0\n"
-
-fn mistake_in(text: Str) -> Text {
+// Returns the message for the first mistake in a list of matches.
+pub fn mistake_in(text: Str) -> Text {
   _ = parse(text) catch e { return e.message() }
   "none"
 }
+
+const first_match = "2026-08-01,Rovers,City,2,0\n"
 
 test "each row is a match, played or not" {
   [played, unplayed] =
@@ -187,36 +188,4 @@ test "a row that differs in any one column is another match, and unplayed rows m
   )
   unplayed = "1,2026-08-01,Rovers,City,,\n"
   expect parse("game,{headings}1,{first_match}{unplayed}{unplayed}{other}").size == 4
-}
-
-// ## A model of names
-// It's written from the ticket: how each kind of character is printed, and how it's compared.
-table Piece        | typed: Str | printed: Str | compared: Str {
-  small            | "a"        | "a"          | "a"
-  capital          | "É"        | "É"          | "é"
-  space            | " "        | " "          | " "
-  no_break_space   | "\u{a0}"   | "\u{a0}"     | " "
-  tab              | "\t"       | " "          | " "
-  lf               | "\n"       | " "          | " "
-  cr_lf            | "\r\n"     | " "          | " "
-  line_separator   | "\u{2028}" | " "          | " "
-  escape           | "\u{1b}"   | ""           | ""
-  high_control     | "\u{9b}"   | ""           | ""
-  direction_mark   | "\u{202e}" | ""           | ""
-  zero_width_space | "\u{200b}" | "\u{200b}"   | ""
-  curly_apostrophe | "\u{2019}" | "\u{2019}"   | "'"
-  en_dash          | "\u{2013}" | "\u{2013}"   | "-"
-}
-
-test "a name is printed and compared as its characters say, in any mix" (pieces: List<Piece>) {
-  row = "2026-08-01,\"{pieces.map(piece => piece.typed).join("")}\",City,1,0"
-  compared = pieces.map(piece => piece.compared).join("").words().list().join(" ")
-  if compared.is_empty() {
-    expect mistake_in("{headings}{row}") == "line 2: a team has no name"
-    return
-  }
-
-  name = parse("{headings}{row}")[0].home
-  expect name.spelling == unicode.trim(pieces.map(piece => piece.printed).join(""))
-  expect name.key == compared
 }

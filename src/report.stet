@@ -9,6 +9,7 @@ import ./feat { Feat, Stretch, has_feat, is_best, is_current, is_latest }
 import ./league { Team }
 import ./rounding { Rounded }
 import ./schedule { Game, Schedule, Venue, seasons_agree }
+import ./team_name
 
 // Whether a sentence may go on air. It opens with the number that was claimed, has the wording that
 // the thresholds call for, names the assumption, and ends with a figure that's true to the
@@ -120,7 +121,7 @@ spec fn are_details(lines: [u8], schedule: Schedule, team: Team, feat: Feat) -> 
 
   any games: List<Game> {
     any when: Text {
-      schedule.is_season_of(games, league.key_of(team.name))
+      schedule.is_season_of(games, team_name.key_of(team.name))
         and is_when_line(when, games, feat)
         and lines == when.bytes + matches_in_words(schedule)
     }
@@ -198,7 +199,7 @@ fn details_of(schedule: Schedule, subject: Supported) -> Text {
   claim are_details(result, schedule, subject.teams[subject.claimant], subject.feat)
 
   team = subject.teams[subject.claimant]
-  key = league.key_of(team.name)
+  key = team_name.key_of(team.name)
   games = schedule.games_of(key)
   prove every others: List<Game> {
     if schedule.is_season_of(others, key) { games == others }

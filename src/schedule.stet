@@ -2,7 +2,8 @@
 import time { Date, epoch_day }
 import ./characters { has_no_controls }
 import ./league { Outcome, Team }
-import ./matches { Match, Name, Score }
+import ./matches { Match, Score }
+import ./team_name { Name }
 
 pub type Venue = home | away
 
