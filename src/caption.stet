@@ -17,7 +17,7 @@ pub spec fn is_caption_on(line: [u8], assessed: Assessment, venue: Venue?, width
     line,
     report.claim_in_words(subject.feat, venue).bytes
       + " for ".bytes
-      + subject.teams[subject.claimant].name.bytes,
+      + subject.teams[subject.claimant].name.spelling.bytes,
     assessed.wording.phrase,
     rounding.round(assessed.league_chance).in_words(),
     width,
@@ -58,13 +58,12 @@ spec fn with_dots(kept: [u8]) -> [u8] {
 
 // The caption, without its line's end.
 pub fn text(assessed: Assessment, venue: Venue?, width: Width) -> Text {
-  proved require has_no_controls(assessed.subject.teams[assessed.subject.claimant].name)
   claim is_caption_on(result, assessed, venue, width)
   claim result.char_count() <= width and has_no_controls(result)
 
   subject = assessed.subject
   fit(
-    "{report.claim_in_words(subject.feat, venue)} for {subject.teams[subject.claimant].name}",
+    "{report.claim_in_words(subject.feat, venue)} for {subject.teams[subject.claimant].name.spelling}",
     assessed.wording.phrase,
     rounding.round(assessed.league_chance).text(),
     width,

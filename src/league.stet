@@ -2,14 +2,14 @@
 // "Harbour Town: WWDLW" for each team, with its oldest result first.
 import unicode
 import ./characters { has_line_break, is_one_line }
-import ./team_name { key_of, printable_name }
+import ./team_name { Name }
 
 // A file may start with one, so any line may if several files were joined.
 const byte_order_mark = "\u{feff}"
 
 pub type Outcome = win | draw | loss
 
-pub data Team { name: Text, results: List<Outcome> }
+pub data Team { name: Name, results: List<Outcome> }
 
 pub data Totals { wins: Size, draws: Size, losses: Size }
 
@@ -92,7 +92,7 @@ spec fn is_allowed(letter: Char) -> Bool {
 pub spec fn is_well_formed(line: Str) -> Bool {
   (before, some(after)) = line.cut(':') else return false
   letters = after.chars.remaining()
-  key_of(printable_name(before)).size > 0
+  Name(before).key.size > 0
     and line[0] != '#'
     and not has_line_break(line)
     and spelled(letters).size > 0
@@ -102,9 +102,7 @@ pub spec fn is_well_formed(line: Str) -> Bool {
 // Whether this is the team on that line, with all of its results.
 pub spec fn Team.is_on(self, line: Str) -> Bool {
   (before, some(after)) = line.cut(':') else return false
-  is_well_formed(line)
-    and @name == printable_name(before)
-    and @results == spelled(after.chars.remaining())
+  is_well_formed(line) and @name == Name(before) and @results == spelled(after.chars.remaining())
 }
 
 // Whether these are just the teams that the text enters, in its order.
@@ -114,7 +112,7 @@ pub spec fn are_teams_in(teams: [Team], text: Str) -> Bool {
 }
 
 // What tells one line's team from another's.
-pub spec fn key_on(line: Str) -> Text { key_of(printable_name(line.cut(':').0)) }
+pub spec fn key_on(line: Str) -> Text { Name(line.cut(':').0).key }
 
 // Whether some line that enters a team is malformed, or names the same team as an earlier one.
 pub spec fn has_mistake(text: Str) -> Bool {
@@ -139,21 +137,21 @@ pub fn parse(text: Str) -> List<Team> {
   // No team is counted twice.
   claim if succeeds {
     every at, team in result {
-      every earlier in result[..at] { key_of(earlier.name) != key_of(team.name) }
+      every earlier in result[..at] { earlier.name.key != team.name.key }
     }
   }
 
   // Results that have no mistake are never refused.
   claim if fails { has_mistake(text) }
 
-  var teams = List<Team>(), names = Set<Text>()
+  var teams = List<Team>(), keys = Set<Text>()
   lines = text.lines()
   for index, raw_line in lines {
     invariant teams.size == entries(lines[..index]).size
     invariant every at, line in entries(lines[..index]) { teams[at].is_on(line) }
-    invariant every team in teams { names.has(key_of(team.name)) }
-    invariant every key in names {
-      any team in teams { key_of(team.name) == key }
+    invariant every team in teams { keys.has(team.name.key) }
+    invariant every key in keys {
+      any team in teams { team.name.key == key }
     }
 
     line = unicode.trim(raw_line.trim_prefix(byte_order_mark))
@@ -163,8 +161,8 @@ pub fn parse(text: Str) -> List<Team> {
     prove entries(lines)[teams.size] == line
     line_number = index + 1
     team = parse_team(line) catch mistake { fail InvalidLine { line_number, mistake } }
-    if not names.add(key_of(team.name)) {
-      fail InvalidLine { line_number, mistake: :repeated_team(team.name) }
+    if not keys.add(team.name.key) {
+      fail InvalidLine { line_number, mistake: :repeated_team(team.name.spelling) }
     }
 
     teams.push(team)
@@ -189,8 +187,8 @@ fn parse_team(line: Str) -> Team {
 
   // Without this step, the proof takes a long search to see that both parts are still text.
   prove is_utf8(before) and is_utf8(after) and before.size + after.size < line.size
-  name = printable_name(before)
-  if key_of(name).is_empty() { fail Mistake.no_name }
+  name = Name(before)
+  if name.key.is_empty() { fail Mistake.no_name }
 
   results = parse_results(after.char_list())
   if results.is_empty() { fail Mistake.no_results }
@@ -215,17 +213,12 @@ fn parse_results(letters: [Char]) -> List<Outcome> {
   results
 }
 
-pub spec fn Team.is_called(self, name: Str) -> Bool {
-  key_of(@name) == key_of(printable_name(name))
-}
-
 // Returns the position of the team whose name reads the same as this one.
-pub fn find(teams: [Team], name: Str) -> Size? {
-  claim if result is some(at) { at < teams.size and teams[at].is_called(name) }
+pub fn find(teams: [Team], name: Name) -> Size? {
+  claim if result is some(at) { at < teams.size and teams[at].name.key == name.key }
   claim if result is none {
-    every team in teams { not team.is_called(name) }
+    every team in teams { team.name.key != name.key }
   }
 
-  key = key_of(printable_name(name))
-  teams.find_where(team => key_of(team.name) == key)
+  teams.find_where(team => team.name.key == name.key)
 }

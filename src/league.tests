@@ -2,8 +2,8 @@ import ./helpers { letters_of }
 
 test "each line is a team and its results" {
   expect parse("Harbour Town: WDL\nRovers: L\n") == [
-    Team { name: "Harbour Town", results: [:win, :draw, :loss] },
-    Team { name: "Rovers", results: [:loss] },
+    Team { name: Name("Harbour Town"), results: [:win, :draw, :loss] },
+    Team { name: Name("Rovers"), results: [:loss] },
   ]
 }
 
@@ -60,7 +60,7 @@ test "a team is not lost in a comment or a name that ends at a bare CR" {
 
 test "two files that each start with a byte order mark can be joined" {
   teams = parse("\u{feff}Rovers: W\r\n\u{feff}City: L\r\n")
-  expect find(teams, "City") == 1
+  expect find(teams, Name("City")) == 1
 }
 
 test "files that are joined are read as they would be apart" {
@@ -90,7 +90,7 @@ test "every team is read, whatever lies between them" (lines: List<Line>, is_win
       :team(first, rest) => {
         results = [first] + rest
         typed.push("Team #{at}: {letters_of(results, ", ")}")
-        teams.push(Team { name: "Team #{at}", results })
+        teams.push(Team { name: Name("Team #{at}"), results })
       }
     }
   }
@@ -113,7 +113,7 @@ test "whatever a name starts with and however lines end, no team goes missing" {
   above = each("Town: D", "# West", "#West", "# West: D", "West")
   start = each("", "#", "#1 ", "1. ", "*", ";", "//", "-", "\"")
   teams = parse("Rovers: W\n{above}{each(Ending.all).text}{start}City: LL") catch _ { return }
-  expect teams.last() == Team { name: "{start}City", results: [:loss, :loss] }
+  expect teams.last() == Team { name: Name("{start}City"), results: [:loss, :loss] }
   expect teams.size == if above == "Town: D" { 3 } else { 2 }
 }
 

@@ -141,13 +141,9 @@ fn read_league(options: Options) -> Results {
     }
   }
 
-  claim if succeeds {
-    every team in result.teams { has_no_controls(team.name) }
-  }
-
   // No team is nameless, whichever way the results were entered.
   claim if succeeds {
-    every team in result.teams { team_name.key_of(team.name).size > 0 }
+    every team in result.teams { team.name.key.size > 0 }
   }
 
   claim if fails {
@@ -174,23 +170,19 @@ fn read_league(options: Options) -> Results {
 }
 
 // Says why a team isn't in the league: the file doesn't name it, or none of its games is counted.
-fn missing_team(results: Results, asked: Str, claimed: Feat) -> Stop {
+fn missing_team(results: Results, asked: Name, claimed: Feat) -> Stop {
   claim (result.trouble == :refused)
-    == (results.schedule is some(schedule)
-      and schedule.names_team(team_name.key_of(team_name.printable_name(asked))))
+    == (results.schedule is some(schedule) and schedule.names_team(asked.key))
 
   schedule = results.schedule else return unknown_team(asked, results.teams.map(team => team.name))
-  (names, key) = (schedule.names(), Name(asked).key)
-  name = names.first_where(each => each.key == key)
-    else return unknown_team(asked, names.map(each => each.spelling))
-  Stop {
-    trouble: :refused,
-    message: report.refusal_without_games(name.spelling, claimed, schedule.venue),
-  }
+  names = schedule.names()
+  name = names.first_where(each => each.key == asked.key) else return unknown_team(asked, names)
+  Stop { trouble: :refused, message: report.refusal_without_games(name, claimed, schedule.venue) }
 }
 
-fn unknown_team(asked: Str, names: [Text]) -> Stop {
-  bad_input("no team is called {team_name.printable_name(asked)}. The teams are {names.join(", ")}")
+fn unknown_team(asked: Name, names: [Name]) -> Stop {
+  listed = names.map(name => name.spelling).join(", ")
+  bad_input("no team is called {asked.spelling}. The teams are {listed}")
 }
 
 // A long window can need more memory than any machine has. With a minute to check, the desk is
@@ -212,7 +204,7 @@ fn check_memory(claimed: Feat, teams: [Team], allowed: Gigabytes, venue: Venue? 
 spec fn answers(assessed: Assessment, options: Options, results: Results) -> Bool {
   subject = assessed.subject
   subject.teams == results.teams
-    and subject.teams[subject.claimant].is_called(options.team)
+    and subject.teams[subject.claimant].name.key == Name(options.team).key
     and options.make_claim(subject.feat)
     and (not options.current or is_current(subject.feat, subject.teams[subject.claimant].results))
     and assessed.thresholds.remarkable == options.remarkable
@@ -241,7 +233,6 @@ spec fn is_output(
 // here.
 fn present(assessed: Assessment, options: Options, source: Schedule?) -> Text {
   proved require if source is some(schedule) { schedule.has_league(assessed.subject.teams) }
-  proved require has_no_controls(assessed.subject.teams[assessed.subject.claimant].name)
   claim is_output(result, assessed, options, source)
 
   width = options.caption else return report.text(assessed, source)
@@ -271,7 +262,7 @@ fn run(options: Options) {
   // checked is what was asked.
   claim before assessment.check(listed, at, checked, must_be_current) {
     at < listed.size
-      and listed[at].is_called(options.team)
+      and listed[at].name.key == Name(options.team).key
       and options.make_claim(checked)
       and must_be_current == options.current
       and any read_league(_) returned results { listed == results.teams }
@@ -280,7 +271,7 @@ fn run(options: Options) {
   claim (fails Stop { trouble: :refused, .. })
     == ((assessment.check failed _) or (missing_team returned Stop { trouble: :refused, .. }))
   claim before missing_team(looked_in, name, _) {
-    name == options.team
+    name == Name(options.team)
       and (league.find returned none)
       and any read_league(_) returned results { looked_in == results }
   }
@@ -297,7 +288,7 @@ fn run(options: Options) {
   }
 
   claim before league.find(listed, name) {
-    name == options.team and any read_league(_) returned results { listed == results.teams }
+    name == Name(options.team) and any read_league(_) returned results { listed == results.teams }
   }
 
   // Memory is checked before the counting, for the whole league and against the desk's own limit.
@@ -311,7 +302,8 @@ fn run(options: Options) {
   thresholds = options.thresholds()
   results = read_league(options)
   teams = results.teams
-  claimant = league.find(teams, options.team) else fail missing_team(results, options.team, claimed)
+  asked = Name(options.team)
+  claimant = league.find(teams, asked) else fail missing_team(results, asked, claimed)
 
   supported = assessment.check(teams, claimant, claimed, options.current) catch reason {
     fail Stop {
@@ -323,7 +315,7 @@ fn run(options: Options) {
   check_memory(claimed, teams, options.memory, options.venue)
   assessed = assessment.assess(supported, thresholds)
   prove assessed.subject.teams == teams
-  prove assessed.subject.teams[assessed.subject.claimant].is_called(options.team)
+  prove assessed.subject.teams[assessed.subject.claimant].name.key == Name(options.team).key
   prove options.make_claim(assessed.subject.feat)
   prove assessed.thresholds.remarkable == options.remarkable
   prove assessed.thresholds.unusual == options.unusual

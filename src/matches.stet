@@ -78,8 +78,8 @@ spec fn Match.is_in(self, cells: [Text], headings: [Text]) -> Bool {
     and cell_under("home_score", headings, cells) is some(home_score)
     and cell_under("away_score", headings, cells) is some(away_score)
     and unicode.trim(date) == date_text(@date)
-    and @home.spelling == team_name.printable_name(home)
-    and @away.spelling == team_name.printable_name(away)
+    and @home == Name(home)
+    and @away == Name(away)
     and is_score(@score, unicode.trim(home_score), unicode.trim(away_score))
 }
 

@@ -9,13 +9,13 @@ import ./feat { Feat, Stretch, has_feat, is_best, is_current, is_latest }
 import ./league { Team }
 import ./rounding { Rounded }
 import ./schedule { Game, Schedule, Venue, seasons_agree }
-import ./team_name
+import ./team_name { Name }
 
 // Whether a sentence may go on air. It opens with the number that was claimed, has the wording that
 // the thresholds call for, names the assumption, and ends with a figure that's true to the
 // league-wide chance.
 pub spec fn is_fit_for_air(sentence: [u8], assessed: Assessment) -> Bool {
-  name = assessed.subject.teams[assessed.subject.claimant].name
+  name = assessed.subject.teams[assessed.subject.claimant].name.spelling
   sentence.starts_with(decimal_with_commas(assessed.subject.feat.needed) + " ".bytes)
     and sentence.contains(" for ".bytes + name.bytes + verdict(assessed.wording))
     and sentence.contains("assuming that teams are independent")
@@ -54,7 +54,7 @@ spec fn order_warning(assessed: Assessment) -> [u8] {
   own = assessed.team_chances[assessed.subject.claimant]
   if own.favorable.value() < own.possible.value() { return [] }
   "Caution: ".bytes
-    + assessed.subject.teams[assessed.subject.claimant].name.bytes
+    + assessed.subject.teams[assessed.subject.claimant].name.spelling.bytes
     + " would have done this in any order of their results, so these odds can't judge the claim.\n".bytes
 }
 
@@ -68,7 +68,7 @@ pub spec fn is_report_on(report: [u8], assessed: Assessment) -> Bool {
       are_odds_of(own, assessed.team_chances[assessed.subject.claimant])
         and are_odds_of(league_wide, assessed.league_chance)
         and report.contains(
-          assessed.subject.teams[assessed.subject.claimant].name.bytes
+          assessed.subject.teams[assessed.subject.claimant].name.spelling.bytes
             + " alone: ".bytes
             + own.bytes
             + "\nLeague-wide, assuming that teams are independent: ".bytes
@@ -121,7 +121,7 @@ spec fn are_details(lines: [u8], schedule: Schedule, team: Team, feat: Feat) -> 
 
   any games: List<Game> {
     any when: Text {
-      schedule.is_season_of(games, team_name.key_of(team.name))
+      schedule.is_season_of(games, team.name.key)
         and is_when_line(when, games, feat)
         and lines == when.bytes + matches_in_words(schedule)
     }
@@ -162,11 +162,11 @@ pub fn text(assessed: Assessment, source: Schedule?) -> Text {
   details = if source is some(schedule) { details_of(schedule, subject) } else { "" }
 
   """
-    Claim: {claim_in_words(subject.feat, venue)} for {team.name}
+    Claim: {claim_in_words(subject.feat, venue)} for {team.name.spelling}
     Supported: their best is {best_of(team, subject.feat)}{at_venue(venue)}
     {details}
     {team_table(assessed)}
-    {team.name} alone: {odds(assessed.team_chances[subject.claimant])}
+    {team.name.spelling} alone: {odds(assessed.team_chances[subject.claimant])}
     League-wide, assuming that teams are independent: {odds(assessed.league_chance)}
     Thresholds for the league-wide chance: remarkable below {thresholds.remarkable}, unusual below {thresholds.unusual}
     {cautions(assessed, source)}
@@ -199,7 +199,7 @@ fn details_of(schedule: Schedule, subject: Supported) -> Text {
   claim are_details(result, schedule, subject.teams[subject.claimant], subject.feat)
 
   team = subject.teams[subject.claimant]
-  key = team_name.key_of(team.name)
+  key = team.name.key
   games = schedule.games_of(key)
   prove every others: List<Game> {
     if schedule.is_season_of(others, key) { games == others }
@@ -237,7 +237,7 @@ fn team_table(assessed: Assessment) -> Text {
 // counts.
 spec fn is_row_of(row: [Text], team: Team, feat: Feat, counted: Chance) -> Bool {
   row.size == 8
-    and row[0] == team.name
+    and row[0] == team.name.spelling
     and row[1] == signed_decimal(team.results.count(outcome => outcome == :win))
     and row[2] == signed_decimal(team.results.count(outcome => outcome == :draw))
     and row[3] == signed_decimal(team.results.count(outcome => outcome == :loss))
@@ -267,7 +267,7 @@ fn team_row(team: Team, feat: Feat, counted: Chance) -> List<Text> {
 
   totals = team.totals()
   [
-    team.name,
+    team.name.spelling,
     "{totals.wins}",
     "{totals.draws}",
     "{totals.losses}",
@@ -318,7 +318,7 @@ fn order_caution(assessed: Assessment) -> Text {
   subject = assessed.subject
   own = assessed.team_chances[subject.claimant]
   if own.favorable.compare(own.possible) < 0 { return "" }
-  "Caution: {subject.teams[subject.claimant].name} would have done this in any order of their results, so these odds can't judge the claim.\n"
+  "Caution: {subject.teams[subject.claimant].name.spelling} would have done this in any order of their results, so these odds can't judge the claim.\n"
 }
 
 // It says what the chance rests on, since the viewers hear nothing else of the report.
@@ -327,7 +327,7 @@ fn sentence_for_air(assessed: Assessment, venue: Venue?) -> Text {
 
   subject = assessed.subject
   claimed = claim_in_words(subject.feat, venue)
-  name = subject.teams[subject.claimant].name
+  name = subject.teams[subject.claimant].name.spelling
   sentence = "{claimed} for {name} {assessed.wording.phrase}: "
     + "if each team's results came in a random order, and assuming that teams are independent, "
     + "the chance that some team in this {subject.teams.size}-team league would do at least as well "
@@ -349,10 +349,10 @@ pub fn refusal(reason: Refusal, team: Team, feat: Feat, venue: Venue?) -> Text {
   refused(team.name, feat, venue, explanation)
 }
 
-pub fn refusal_without_games(name: Str, feat: Feat, venue: Venue?) -> Text {
+pub fn refusal_without_games(name: Name, feat: Feat, venue: Venue?) -> Text {
   refused(name, feat, venue, "they have no counted game{at_venue(venue)}")
 }
 
-fn refused(name: Str, feat: Feat, venue: Venue?, explanation: Str) -> Text {
-  "refused: the results don't show {claim_in_words(feat, venue)} for {name}: {explanation}"
+fn refused(name: Name, feat: Feat, venue: Venue?, explanation: Str) -> Text {
+  "refused: the results don't show {claim_in_words(feat, venue)} for {name.spelling}: {explanation}"
 }

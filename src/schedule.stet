@@ -1,6 +1,5 @@
 // Works out a league's results from its list of matches.
 import time { Date, epoch_day }
-import ./characters { has_no_controls }
 import ./league { Outcome, Team }
 import ./matches { Match, Score }
 import ./team_name { Name }
@@ -157,7 +156,7 @@ pub spec fn are_distinct(names: [Name]) -> Bool {
 
 // Whether this is the team of that name, with the results of its counted games.
 pub spec fn Schedule.has_team(self, team: Team, name: Name) -> Bool {
-  team.name == name.spelling and any games: List<Game> {
+  team.name == name and any games: List<Game> {
     @is_season_of(games, name.key) and team.results == games.map(game => game.outcome)
   }
 }
@@ -189,7 +188,6 @@ pub spec fn Schedule.has_league(self, teams: [Team]) -> Bool {
 // Returns the league, which is the teams that have a counted game.
 pub fn Schedule.teams(self) -> List<Team> {
   claim @has_league(result)
-  claim every team in result { has_no_controls(team.name) }
 
   @names_in_league().map(name => @team_of(name))
 }
@@ -209,7 +207,7 @@ fn Schedule.has_counted_game(self, key: Str) -> Bool {
 fn Schedule.team_of(self, name: Name) -> Team {
   claim @has_team(result, name)
 
-  Team { name: name.spelling, results: @games_of(name.key).map(game => game.outcome) }
+  Team { name, results: @games_of(name.key).map(game => game.outcome) }
 }
 
 // Returns the teams that are in fewer than half as many rows as the most frequent one. They may be

@@ -11,11 +11,13 @@ pub type Name { pub readonly spelling: Text, pub readonly key: Text }
   claim has_no_controls(@spelling)
 
 pub fn Name.new(typed: Str) -> Name {
+  claim result.spelling == printable_name(typed)
+
   spelling = printable_name(typed)
   Name { spelling, key: key_of(spelling) }
 }
 
-pub fn printable_name(typed: Str) -> Text {
+fn printable_name(typed: Str) -> Text {
   claim has_no_controls(result)
 
   // An ordinary name is only trimmed. The claims on reading a file take this function's word for a
@@ -48,7 +50,7 @@ fn printed_as(letter: Char) -> Char? {
 
 // Printable names that read the same have the same key, whatever their capitals, spacing, unseen
 // characters and kinds of apostrophe and hyphen.
-pub fn key_of(name: Str) -> Text {
+fn key_of(name: Str) -> Text {
   seen =
     Text.from_chars(name.char_list().filter(letter => not unicode.is_default_ignorable(letter)))
   folded = unicode.name_key(unicode.words(seen).join(" "))

@@ -1,20 +1,22 @@
 // These read names as the program does, from a line of letters or from a row of matches.
 import ./helpers { headings }
-import ./league { InvalidLine, find, parse }
+import ./league { InvalidLine, Team, parse }
 import ./matches { mistake_in }
 
+fn position_of(teams: [Team], typed: Str) -> Size? { league.find(teams, Name(typed)) }
+
 test "a name can't send commands to the terminal" {
-  expect parse("A\u{1b}[2J: W")[0].name == "A[2J"
+  expect parse("A\u{1b}[2J: W")[0].name.spelling == "A[2J"
 }
 
 test "a team is found by its whole name, in any case" {
   teams = parse("Rovers: W\nAtlético: L")
-  expect find(teams, "ATLÉTICO") == 1
-  expect find(teams, "Rove") is none
+  expect position_of(teams, "ATLÉTICO") == 1
+  expect position_of(teams, "Rove") is none
 }
 
 test "a name that was pasted with a no-break space is the one that is typed" {
-  expect find(parse("Mill\u{a0}Lane: W"), "Mill Lane") == 0
+  expect position_of(parse("Mill\u{a0}Lane: W"), "Mill Lane") == 0
   expect parse("Mill Lane: W\nMill\u{a0}Lane: W") fails InvalidLine {
     line_number: 2,
     mistake: :repeated_team(_),
@@ -39,13 +41,13 @@ test "names that read the same are one team" {
   for unseen in unseen_letters() {
     inside = if unseen.is_space() { "Mill{unseen}Lane" } else { "Mi{unseen}ll Lane" }
     for name in [inside, "Mill {unseen} Lane", "{unseen} Mill Lane {unseen}"] {
-      expect find(parse("MillLane: D\nMill Lane: W"), name) == 1
+      expect position_of(parse("MillLane: D\nMill Lane: W"), name) == 1
       if line_breaks.char_list().has(unseen) {
         expect parse("{name}: W") fails InvalidLine { .. }
         continue
       }
 
-      expect find(parse("MillLane: D\n{name}: W"), "Mill Lane") == 1
+      expect position_of(parse("MillLane: D\n{name}: W"), "Mill Lane") == 1
       expect parse("{name}: W\nMill Lane: W") fails InvalidLine { mistake: :repeated_team(_), .. }
     }
   }
@@ -65,7 +67,7 @@ fn stand_ins_for(mark: Char) -> List<Int> {
   var codes = List<Int>()
   for code in 0..=0xffff {
     letter = Char.of(u32(code)) else continue
-    if find(teams, "A{letter}B") is not none { codes.push(code) }
+    if position_of(teams, "A{letter}B") is not none { codes.push(code) }
   }
 
   codes
@@ -77,7 +79,7 @@ test "just the listed marks are an apostrophe or a hyphen, and other look-alikes
 }
 
 test "a letter whose capital has an apostrophe still matches it" {
-  expect find(parse("\u{149} Span: W"), unicode.upper("\u{149} Span")) == 0
+  expect position_of(parse("\u{149} Span: W"), unicode.upper("\u{149} Span")) == 0
 }
 
 test "a name with no character that's unsafe to print has none to change" {
