@@ -3,7 +3,7 @@ import big { Nat }
 import csv
 import time { Date, date_text }
 import unicode
-import ./characters { is_one_line }
+import ./stray_quotes
 import ./team_name { Name }
 
 pub data Score { home: Nat, away: Nat }
@@ -100,7 +100,7 @@ pub spec fn are_matches_in(matches: [Match], text: Str) -> Bool {
   opaque
 
   any rows: List<Row> {
-    are_rows_in(rows, with_strict_quotes(text))
+    are_rows_in(rows, trim_around_quotes(text))
       and are_matches_of(matches, rows.filter(row => not is_blank(row.cells)))
   }
 }
@@ -109,14 +109,14 @@ pub spec fn are_matches_in(matches: [Match], text: Str) -> Bool {
 pub fn parse(text: Str) -> List<Match> {
   claim if succeeds { are_matches_in(result, text) }
 
-  (rows, broken) = read_rows(with_strict_quotes(text))
+  (rows, broken) = read_rows(trim_around_quotes(text))
   matches = matches_in(rows.filter(row => not is_blank(row.cells)))
   if broken is some(invalid) { fail invalid }
   matches
 }
 
-// Drops the spaces around a quoted value, which CSV itself doesn't allow.
-fn with_strict_quotes(text: Str) -> Text {
+// Lets a quoted value have spaces around it, as in `a, "b" ,c`, which the CSV reader would refuse.
+fn trim_around_quotes(text: Str) -> Text {
   csv.repair(text, ',', csv.Leniency { trim_around_quotes: true })
 }
 
@@ -144,23 +144,10 @@ fn read_rows(text: Str) -> (List<Row>, InvalidRow?) {
 // A spreadsheet writes an empty row as nothing but commas.
 fn is_blank(cells: [Text]) -> Bool { cells.all(cell => unicode.trim(cell).is_empty()) }
 
-// CSV reads all that lies between two ditto marks as one quoted value, which would hide a match.
 fn Row.check_quotes(self, columns: Size) {
-  // Ditto marks in several columns share the hidden row's commas among several values.
-  dittoed = @cells.filter(cell => is_between_dittos(cell)).join("")
-  if could_hide_row(dittoed, columns) or @cells.any(cell => could_hide_row(cell, columns)) {
+  if stray_quotes.may_hide_row(@cells, columns) {
     fail InvalidRow { line_number: @line_number, mistake: :stray_quote }
   }
-}
-
-// Whether each of the quotes around this value looks like a whole value itself.
-fn is_between_dittos(value: Str) -> Bool {
-  inside = value.trim_chars(ascii_set(" \t")).bytes
-  inside.first() is some(',' | '\r' | '\n') and inside.last() is some(',' | '\n')
-}
-
-fn could_hide_row(value: Str, columns: Size) -> Bool {
-  value.count(",") >= columns - 1 and not is_one_line(value)
 }
 
 fn matches_in(rows: [Row]) -> List<Match> {
