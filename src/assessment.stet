@@ -14,6 +14,13 @@ pub type Supported {
   claim @claimant < @teams.size and has_feat(@feat, @teams[@claimant].results)
   claim @claimant < @teams.size and @teams[@claimant].results.size >= @feat.window
 
+// The team that the claim is made for.
+pub fn Supported.team(self) -> read Team {
+  claim result == @teams[@claimant]
+
+  @teams[@claimant]
+}
+
 pub type Refusal = too_few_games(played: Size) | falls_short(best: Size) | ended(games_ago: Size)
 
 pub fn check(
@@ -79,6 +86,13 @@ pub type Assessment {
   claim @league_chance.favorable.value()
     == joint_cases(@team_chances) - joint_failures(@team_chances)
   claim @thresholds.call_for(@wording, @league_chance)
+
+// The chance for the team that the claim is made for.
+pub fn Assessment.own_chance(self) -> read Chance {
+  claim result == @team_chances[@subject.claimant]
+
+  @team_chances[@subject.claimant]
+}
 
 pub fn assess(subject: Supported, thresholds: Thresholds) -> Assessment {
   claim result.subject == subject and result.thresholds == thresholds

@@ -17,7 +17,7 @@ pub spec fn is_caption_on(line: [u8], assessed: Assessment, venue: Venue?, width
     line,
     report.claim_in_words(subject.feat, venue).bytes
       + " for ".bytes
-      + subject.teams[subject.claimant].name.spelling.bytes,
+      + subject.team().name.spelling.bytes,
     assessed.wording.phrase,
     rounding.round(assessed.league_chance).in_words(),
     width,
@@ -63,7 +63,7 @@ pub fn text(assessed: Assessment, venue: Venue?, width: Width) -> Text {
 
   subject = assessed.subject
   fit(
-    "{report.claim_in_words(subject.feat, venue)} for {subject.teams[subject.claimant].name.spelling}",
+    "{report.claim_in_words(subject.feat, venue)} for {subject.team().name.spelling}",
     assessed.wording.phrase,
     rounding.round(assessed.league_chance).text(),
     width,

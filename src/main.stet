@@ -204,9 +204,9 @@ fn check_memory(claimed: Feat, teams: [Team], allowed: Gigabytes, venue: Venue? 
 spec fn answers(assessed: Assessment, options: Options, results: Results) -> Bool {
   subject = assessed.subject
   subject.teams == results.teams
-    and subject.teams[subject.claimant].name.key == Name(options.team).key
+    and subject.team().name.key == Name(options.team).key
     and options.make_claim(subject.feat)
-    and (not options.current or is_current(subject.feat, subject.teams[subject.claimant].results))
+    and (not options.current or is_current(subject.feat, subject.team().results))
     and assessed.thresholds.remarkable == options.remarkable
     and assessed.thresholds.unusual == options.unusual
 }
@@ -315,7 +315,7 @@ fn run(options: Options) {
   check_memory(claimed, teams, options.memory, options.venue)
   assessed = assessment.assess(supported, thresholds)
   prove assessed.subject.teams == teams
-  prove assessed.subject.teams[assessed.subject.claimant].name.key == Name(options.team).key
+  prove assessed.subject.team().name.key == Name(options.team).key
   prove options.make_claim(assessed.subject.feat)
   prove assessed.thresholds.remarkable == options.remarkable
   prove assessed.thresholds.unusual == options.unusual

@@ -15,7 +15,7 @@ import ./team_name { Name }
 // the thresholds call for, names the assumption, and ends with a figure that's true to the
 // league-wide chance.
 pub spec fn is_fit_for_air(sentence: [u8], assessed: Assessment) -> Bool {
-  name = assessed.subject.teams[assessed.subject.claimant].name.spelling
+  name = assessed.subject.team().name.spelling
   sentence.starts_with(decimal_with_commas(assessed.subject.feat.needed) + " ".bytes)
     and sentence.contains(" for ".bytes + name.bytes + verdict(assessed.wording))
     and sentence.contains("assuming that teams are independent")
@@ -51,10 +51,10 @@ pub spec fn are_odds_of(words: [u8], chance: Chance) -> Bool {
 // The line that warns of a feat which every order of the team's results has. For any other, it's
 // empty.
 spec fn order_warning(assessed: Assessment) -> [u8] {
-  own = assessed.team_chances[assessed.subject.claimant]
+  own = assessed.own_chance()
   if own.favorable.value() < own.possible.value() { return [] }
   "Caution: ".bytes
-    + assessed.subject.teams[assessed.subject.claimant].name.spelling.bytes
+    + assessed.subject.team().name.spelling.bytes
     + " would have done this in any order of their results, so these odds can't judge the claim.\n".bytes
 }
 
@@ -65,10 +65,10 @@ pub spec fn is_report_on(report: [u8], assessed: Assessment) -> Bool {
 
   (any own: Text {
     any league_wide: Text {
-      are_odds_of(own, assessed.team_chances[assessed.subject.claimant])
+      are_odds_of(own, assessed.own_chance())
         and are_odds_of(league_wide, assessed.league_chance)
         and report.contains(
-          assessed.subject.teams[assessed.subject.claimant].name.spelling.bytes
+          assessed.subject.team().name.spelling.bytes
             + " alone: ".bytes
             + own.bytes
             + "\nLeague-wide, assuming that teams are independent: ".bytes
@@ -145,8 +145,7 @@ pub spec fn is_report_from(report: [u8], assessed: Assessment, source: Schedule?
   subject = assessed.subject
   schedule = source else return is_report_on(report, assessed)
   is_report_on(report, assessed) and any lines: Text {
-    are_details(lines, schedule, subject.teams[subject.claimant], subject.feat)
-      and report.contains(lines)
+    are_details(lines, schedule, subject.team(), subject.feat) and report.contains(lines)
   }
 }
 
@@ -156,7 +155,7 @@ pub fn text(assessed: Assessment, source: Schedule?) -> Text {
   claim is_report_from(result, assessed, source)
 
   subject = assessed.subject
-  team = subject.teams[subject.claimant]
+  team = subject.team()
   thresholds = assessed.thresholds
   venue = source?.venue
   details = if source is some(schedule) { details_of(schedule, subject) } else { "" }
@@ -166,7 +165,7 @@ pub fn text(assessed: Assessment, source: Schedule?) -> Text {
     Supported: their best is {best_of(team, subject.feat)}{at_venue(venue)}
     {details}
     {team_table(assessed)}
-    {team.name.spelling} alone: {odds(assessed.team_chances[subject.claimant])}
+    {team.name.spelling} alone: {odds(assessed.own_chance())}
     League-wide, assuming that teams are independent: {odds(assessed.league_chance)}
     Thresholds for the league-wide chance: remarkable below {thresholds.remarkable}, unusual below {thresholds.unusual}
     {cautions(assessed, source)}
@@ -196,9 +195,9 @@ fn best_of(team: Team, feat: Feat) -> Text {
 
 fn details_of(schedule: Schedule, subject: Supported) -> Text {
   proved require schedule.has_league(subject.teams)
-  claim are_details(result, schedule, subject.teams[subject.claimant], subject.feat)
+  claim are_details(result, schedule, subject.team(), subject.feat)
 
-  team = subject.teams[subject.claimant]
+  team = subject.team()
   key = team.name.key
   games = schedule.games_of(key)
   prove every others: List<Game> {
@@ -316,9 +315,9 @@ fn order_caution(assessed: Assessment) -> Text {
   claim result == order_warning(assessed)
 
   subject = assessed.subject
-  own = assessed.team_chances[subject.claimant]
+  own = assessed.own_chance()
   if own.favorable.compare(own.possible) < 0 { return "" }
-  "Caution: {subject.teams[subject.claimant].name.spelling} would have done this in any order of their results, so these odds can't judge the claim.\n"
+  "Caution: {subject.team().name.spelling} would have done this in any order of their results, so these odds can't judge the claim.\n"
 }
 
 // It says what the chance rests on, since the viewers hear nothing else of the report.
@@ -327,7 +326,7 @@ fn sentence_for_air(assessed: Assessment, venue: Venue?) -> Text {
 
   subject = assessed.subject
   claimed = claim_in_words(subject.feat, venue)
-  name = subject.teams[subject.claimant].name.spelling
+  name = subject.team().name.spelling
   sentence = "{claimed} for {name} {assessed.wording.phrase}: "
     + "if each team's results came in a random order, and assuming that teams are independent, "
     + "the chance that some team in this {subject.teams.size}-team league would do at least as well "
