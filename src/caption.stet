@@ -1,7 +1,7 @@
 // One line for on-screen graphics, where space is fixed.
 import ./assessment { Assessment }
 import ./characters { has_no_controls }
-import ./report
+import ./phrases { claim_in_words }
 import ./rounding
 import ./schedule { Venue }
 
@@ -15,9 +15,7 @@ pub spec fn is_caption_on(line: [u8], assessed: Assessment, venue: Venue?, width
   subject = assessed.subject
   is_fitted(
     line,
-    report.claim_in_words(subject.feat, venue).bytes
-      + " for ".bytes
-      + subject.team().name.spelling.bytes,
+    claim_in_words(subject.feat, venue).bytes + " for ".bytes + subject.team().name.spelling.bytes,
     assessed.wording.phrase,
     rounding.round(assessed.league_chance).in_words(),
     width,
@@ -26,10 +24,13 @@ pub spec fn is_caption_on(line: [u8], assessed: Assessment, venue: Venue?, width
 
 // Whether this is the whole caption if that fits, and otherwise as much before the figure as fits.
 spec fn is_fitted(line: [u8], opening: [u8], wording: [u8], figure: [u8], width: Width) -> Bool {
-  verdict = opening + " ".bytes + wording
-  whole = verdict + ": ".bytes + figure + " league-wide, if teams are independent".bytes
+  before_figure = opening + " ".bytes + wording
+  whole = before_figure + ": ".bytes + figure + " league-wide, if teams are independent".bytes
   if whole.char_count() <= width { return line == whole }
-  if (verdict + "...".bytes).char_count() <= width { return line == verdict + "...".bytes }
+  if (before_figure + "...".bytes).char_count() <= width {
+    return line == before_figure + "...".bytes
+  }
+
   is_shortened(line, opening, width)
 }
 
@@ -63,7 +64,7 @@ pub fn text(assessed: Assessment, venue: Venue?, width: Width) -> Text {
 
   subject = assessed.subject
   fit(
-    "{report.claim_in_words(subject.feat, venue)} for {subject.team().name.spelling}",
+    "{claim_in_words(subject.feat, venue)} for {subject.team().name.spelling}",
     assessed.wording.phrase,
     rounding.round(assessed.league_chance).text(),
     width,

@@ -7,12 +7,15 @@ import system
 import time { Date }
 import ./assessment { Assessment }
 import ./caption { Width }
+import ./cautions
 import ./characters { has_no_controls }
 import ./desk { Threshold, Thresholds }
 import ./feat { Feat, Games, is_current }
 import ./league { Team }
 import ./matches
+import ./phrases { claim_in_words }
 import ./rearrangements
+import ./refusals
 import ./report
 import ./schedule { Schedule, Venue }
 import ./team_name { Name }
@@ -177,7 +180,7 @@ fn missing_team(results: Results, asked: Name, claimed: Feat) -> Stop {
   schedule = results.schedule else return unknown_team(asked, results.teams.map(team => team.name))
   names = schedule.names()
   name = names.first_where(each => each.key == asked.key) else return unknown_team(asked, names)
-  Stop { trouble: :refused, message: report.refusal_without_games(name, claimed, schedule.venue) }
+  Stop { trouble: :refused, message: refusals.without_games(name, claimed, schedule.venue) }
 }
 
 fn unknown_team(asked: Name, names: [Name]) -> Stop {
@@ -194,7 +197,7 @@ fn check_memory(claimed: Feat, teams: [Team], allowed: Gigabytes, venue: Venue? 
 
   fail Stop {
     trouble: :needs_memory,
-    message: "the results show {report.claim_in_words(claimed, venue)}, but the exact odds need about "
+    message: "the results show {claim_in_words(claimed, venue)}, but the exact odds need about "
       + "{needed.decimal().with_commas()} GB of memory. Claim a shorter window, or allow that with --memory",
   }
 }
@@ -236,8 +239,8 @@ fn present(assessed: Assessment, options: Options, source: Schedule?) -> Text {
   claim is_output(result, assessed, options, source)
 
   width = options.caption else return report.text(assessed, source)
-  cautions = report.cautions(assessed, source)
-  if not cautions.is_empty() { io.print_error(cautions.trim_suffix("\n")) }
+  lines = cautions.text(assessed, source)
+  if not lines.is_empty() { io.print_error(lines.trim_suffix("\n")) }
   "{caption.text(assessed, options.venue, width)}\n"
 }
 
@@ -308,7 +311,7 @@ fn run(options: Options) {
   supported = assessment.check(teams, claimant, claimed, options.current) catch reason {
     fail Stop {
       trouble: :refused,
-      message: report.refusal(reason, teams[claimant], claimed, options.venue),
+      message: refusals.text(reason, teams[claimant].name, claimed, options.venue),
     }
   }
 

@@ -2,14 +2,15 @@
 // the screen.
 import time { date_text }
 import unicode
-import ./assessment { Assessment, Refusal, Supported }
+import ./assessment { Assessment, Supported }
+import ./cautions
 import ./chance { Chance }
 import ./desk { Wording }
 import ./feat { Feat, Stretch, has_feat, is_best, is_current, is_latest }
 import ./league { Team }
+import ./phrases { at_venue, claim_in_words, ended }
 import ./rounding { Rounded }
 import ./schedule { Game, Schedule, Venue, seasons_agree }
-import ./team_name { Name }
 
 // Whether a sentence may go on air. It opens with the number that was claimed, has the wording that
 // the thresholds call for, names the assumption, and ends with a figure that's true to the
@@ -17,7 +18,7 @@ import ./team_name { Name }
 pub spec fn is_fit_for_air(sentence: [u8], assessed: Assessment) -> Bool {
   name = assessed.subject.team().name.spelling
   sentence.starts_with(decimal_with_commas(assessed.subject.feat.needed) + " ".bytes)
-    and sentence.contains(" for ".bytes + name.bytes + verdict(assessed.wording))
+    and sentence.contains(" for ".bytes + name.bytes + wording_on_air(assessed.wording))
     and sentence.contains("assuming that teams are independent")
     and any figure: Rounded {
       figure == rounding.round(assessed.league_chance)
@@ -28,7 +29,7 @@ pub spec fn is_fit_for_air(sentence: [u8], assessed: Assessment) -> Bool {
     }
 }
 
-spec fn verdict(wording: Wording) -> [u8] {
+spec fn wording_on_air(wording: Wording) -> [u8] {
   match wording {
     :remarkable => " looks remarkable: ".bytes
     :unusual => " looks unusual: ".bytes
@@ -48,18 +49,8 @@ pub spec fn are_odds_of(words: [u8], chance: Chance) -> Bool {
   }
 }
 
-// The line that warns of a feat which every order of the team's results has. For any other, it's
-// empty.
-spec fn order_warning(assessed: Assessment) -> [u8] {
-  own = assessed.own_chance()
-  if own.favorable.value() < own.possible.value() { return [] }
-  "Caution: ".bytes
-    + assessed.subject.team().name.spelling.bytes
-    + " would have done this in any order of their results, so these odds can't judge the claim.\n".bytes
-}
-
-// Whether a report gives each chance under its own label, and ends with that warning and a sentence
-// for air.
+// Whether a report gives each chance under its own label, and ends with any caution that the odds
+// can't judge the claim, and then a sentence for air.
 pub spec fn is_report_on(report: [u8], assessed: Assessment) -> Bool {
   opaque
 
@@ -80,7 +71,7 @@ pub spec fn is_report_on(report: [u8], assessed: Assessment) -> Bool {
     and any sentence: Text {
       is_fit_for_air(sentence, assessed)
         and report.ends_with(
-          order_warning(assessed) + "\nFor air: ".bytes + sentence.bytes + "\n".bytes
+          cautions.order_caution_due(assessed) + "\nFor air: ".bytes + sentence.bytes + "\n".bytes
         )
     }
 }
@@ -168,21 +159,10 @@ pub fn text(assessed: Assessment, source: Schedule?) -> Text {
     {team.name.spelling} alone: {odds(assessed.own_chance())}
     League-wide, assuming that teams are independent: {odds(assessed.league_chance)}
     Thresholds for the league-wide chance: remarkable below {thresholds.remarkable}, unusual below {thresholds.unusual}
-    {cautions(assessed, source)}
+    {cautions.text(assessed, source)}
     For air: {sentence_for_air(assessed, venue)}
 
     """
-}
-
-// As in "8 wins in a row at home".
-pub fn claim_in_words(feat: Feat, venue: Venue?) -> Text { feat.description() + at_venue(venue) }
-
-fn at_venue(venue: Venue?) -> Str {
-  match venue {
-    some(:home) => " at home"
-    some(:away) => " away from home"
-    none => ""
-  }
 }
 
 fn best_of(team: Team, feat: Feat) -> Text {
@@ -283,43 +263,6 @@ fn odds(exact: Chance) -> Text {
   "{rounding.round(exact).text()}\n  exactly {exact.in_lowest_terms().fraction()}"
 }
 
-// A whole line if the results look incomplete, and then one if the odds can't judge the claim.
-pub fn cautions(assessed: Assessment, source: Schedule?) -> Text {
-  claim result.ends_with(order_warning(assessed))
-
-  teams = assessed.subject.teams
-  on_results = if source is some(schedule) {
-    spelling_caution(schedule)
-  } else {
-    totals_caution(teams)
-  }
-
-  on_results + order_caution(assessed)
-}
-
-// This isn't a refusal, since teams may also have played outside their league.
-fn totals_caution(teams: [Team]) -> Text {
-  if league.is_balanced(teams) { return "" }
-  "Caution: the teams' wins, draws and losses don't match up. If a team or a game is missing, the league-wide chance may be too low.\n"
-}
-
-// A misspelled name would split a team's season in two.
-fn spelling_caution(schedule: Schedule) -> Text {
-  names = schedule.rare_names().map(name => name.spelling)
-  if names.is_empty() { return "" }
-  "Caution: few matches for {names.join(", ")}. Check the spelling.\n"
-}
-
-// The odds judge the order of a team's results, so they say nothing of a feat that every order has.
-fn order_caution(assessed: Assessment) -> Text {
-  claim result == order_warning(assessed)
-
-  subject = assessed.subject
-  own = assessed.own_chance()
-  if own.favorable.compare(own.possible) < 0 { return "" }
-  "Caution: {subject.team().name.spelling} would have done this in any order of their results, so these odds can't judge the claim.\n"
-}
-
 // It says what the chance rests on, since the viewers hear nothing else of the report.
 fn sentence_for_air(assessed: Assessment, venue: Venue?) -> Text {
   claim is_fit_for_air(result, assessed)
@@ -331,27 +274,10 @@ fn sentence_for_air(assessed: Assessment, venue: Venue?) -> Text {
     + "if each team's results came in a random order, and assuming that teams are independent, "
     + "the chance that some team in this {subject.teams.size}-team league would do at least as well "
     + "is {rounding.round(assessed.league_chance).text()}."
-  prove appears_at(sentence, " for ".bytes + name.bytes + verdict(assessed.wording), claimed.size)
+  prove appears_at(
+    sentence,
+    " for ".bytes + name.bytes + wording_on_air(assessed.wording),
+    claimed.size,
+  )
   sentence
-}
-
-fn ended(games_ago: Int) -> Text { "ended {games_ago.with_noun("game", "games")} ago" }
-
-pub fn refusal(reason: Refusal, team: Team, feat: Feat, venue: Venue?) -> Text {
-  explanation = match reason {
-    :too_few_games(played) =>
-      "they have played only {played.with_noun("game", "games")}{at_venue(venue)}"
-    :falls_short(best) => "their best is {feat.description_with(best)}{at_venue(venue)}"
-    :ended(games_ago) => "it isn't current, since it {ended(games_ago)}"
-  }
-
-  refused(team.name, feat, venue, explanation)
-}
-
-pub fn refusal_without_games(name: Name, feat: Feat, venue: Venue?) -> Text {
-  refused(name, feat, venue, "they have no counted game{at_venue(venue)}")
-}
-
-fn refused(name: Name, feat: Feat, venue: Venue?, explanation: Str) -> Text {
-  "refused: the results don't show {claim_in_words(feat, venue)} for {name.spelling}: {explanation}"
 }
