@@ -1,57 +1,56 @@
 // What the desk reads. The sentence for air comes last, so that a large league can't push it off
-// the screen.
-import time { date_text }
+// the screen. The spec for each part of the report follows the function that writes it.
 import unicode
-import ./assessment { Assessment, Supported }
+import ./assessment { Assessment }
 import ./cautions
 import ./chance { Chance }
 import ./desk { Wording }
-import ./feat { Feat, Stretch, has_feat, is_best, is_current, is_latest }
+import ./feat { Feat, is_best }
 import ./league { Team }
-import ./phrases { at_venue, claim_in_words, ended }
+import ./match_details { are_details }
+import ./phrases { at_venue, claim_in_words }
 import ./rounding { Rounded }
-import ./schedule { Game, Schedule, Venue, seasons_agree }
+import ./schedule { Schedule, Venue }
 
-// Whether a sentence may go on air. It opens with the number that was claimed, has the wording that
-// the thresholds call for, names the assumption, and ends with a figure that's true to the
-// league-wide chance.
-pub spec fn is_fit_for_air(sentence: [u8], assessed: Assessment) -> Bool {
-  name = assessed.subject.team().name.spelling
-  sentence.starts_with(decimal_with_commas(assessed.subject.feat.needed) + " ".bytes)
-    and sentence.contains(" for ".bytes + name.bytes + wording_on_air(assessed.wording))
-    and sentence.contains("assuming that teams are independent")
-    and any figure: Rounded {
-      figure == rounding.round(assessed.league_chance)
-        and figure.is_fair_to(assessed.league_chance)
-        and sentence.ends_with(
-          "league would do at least as well is ".bytes + figure.in_words() + ".".bytes
-        )
-    }
+// The schedule is the one that the teams came from, or none if they were entered as letters.
+pub fn text(assessed: Assessment, source: Schedule?) -> Text {
+  proved require if source is some(schedule) { schedule.has_league(assessed.subject.teams) }
+  claim is_report_from(result, assessed, source)
+
+  subject = assessed.subject
+  team = subject.team()
+  thresholds = assessed.thresholds
+  venue = source?.venue
+  details = if source is some(schedule) { match_details.text(schedule, subject) } else { "" }
+
+  """
+    Claim: {claim_in_words(subject.feat, venue)} for {team.name.spelling}
+    Supported: their best is {best_of(team, subject.feat)}{at_venue(venue)}
+    {details}
+    {team_table(assessed)}
+    {team.name.spelling} alone: {odds(assessed.own_chance())}
+    League-wide, assuming that teams are independent: {odds(assessed.league_chance)}
+    Thresholds for the league-wide chance: remarkable below {thresholds.remarkable}, unusual below {thresholds.unusual}
+    {cautions.text(assessed, source)}
+    For air: {sentence_for_air(assessed, venue)}
+
+    """
 }
 
-spec fn wording_on_air(wording: Wording) -> [u8] {
-  match wording {
-    :remarkable => " looks remarkable: ".bytes
-    :unusual => " looks unusual: ".bytes
-    :ordinary => " could well be chance: ".bytes
-  }
-}
+// Whether this is a report on the assessment, which has the details too if it's from matches.
+pub spec fn is_report_from(report: [u8], assessed: Assessment, source: Schedule?) -> Bool {
+  opaque
 
-// Whether these words give a figure that's true to the chance, and then a fraction that equals it.
-pub spec fn are_odds_of(words: [u8], chance: Chance) -> Bool {
-  any figure: Rounded {
-    any exact: Chance {
-      figure.is_fair_to(chance)
-        and exact.is_at_most(chance)
-        and chance.is_at_most(exact)
-        and words == figure.in_words() + "\n  exactly ".bytes + exact.in_figures()
-    }
+  subject = assessed.subject
+  schedule = source else return is_report_on(report, assessed)
+  is_report_on(report, assessed) and any lines: Text {
+    are_details(lines, schedule, subject.team(), subject.feat) and report.contains(lines)
   }
 }
 
 // Whether a report gives each chance under its own label, and ends with any caution that the odds
 // can't judge the claim, and then a sentence for air.
-pub spec fn is_report_on(report: [u8], assessed: Assessment) -> Bool {
+spec fn is_report_on(report: [u8], assessed: Assessment) -> Bool {
   opaque
 
   (any own: Text {
@@ -76,95 +75,6 @@ pub spec fn is_report_on(report: [u8], assessed: Assessment) -> Bool {
     }
 }
 
-// Whether this line gives the days of some games that support the claim by themselves, and are the
-// latest that do. It says "still going" just when the claim is current.
-spec fn is_when_line(line: [u8], games: [Game], feat: Feat) -> Bool {
-  opaque
-
-  results = games.map(game => game.outcome)
-  any stretch: Stretch {
-    games_ago = games.size - stretch.end
-    since = if is_current(feat, results) {
-      "still going".bytes
-    } else {
-      "ended ".bytes
-        + decimal_with_commas(games_ago)
-        + if games_ago == 1 { " game ago".bytes } else { " games ago".bytes }
-    }
-
-    is_latest(feat, results, stretch)
-      and stretch.end - stretch.start >= feat.window
-      and has_feat(feat, results[stretch.start..stretch.end])
-      and line
-        == "When: ".bytes
-          + date_text(games[stretch.start].date)
-          + " to ".bytes
-          + date_text(games[stretch.end - 1].date)
-          + ", ".bytes
-          + since
-          + "\n".bytes
-  }
-}
-
-// Whether these lines say when the team did it, and then how many matches have each status.
-spec fn are_details(lines: [u8], schedule: Schedule, team: Team, feat: Feat) -> Bool {
-  opaque
-
-  any games: List<Game> {
-    any when: Text {
-      schedule.is_season_of(games, team.name.key)
-        and is_when_line(when, games, feat)
-        and lines == when.bytes + matches_in_words(schedule)
-    }
-  }
-}
-
-spec fn matches_in_words(schedule: Schedule) -> [u8] {
-  "Matches: ".bytes
-    + decimal_with_commas(schedule.number(:counted))
-    + " counted, ".bytes
-    + decimal_with_commas(schedule.number(:unplayed))
-    + " unplayed, ".bytes
-    + decimal_with_commas(schedule.number(:later))
-    + " later\n".bytes
-}
-
-// Whether this is a report on the assessment, which has those lines too if it's from matches.
-pub spec fn is_report_from(report: [u8], assessed: Assessment, source: Schedule?) -> Bool {
-  opaque
-
-  subject = assessed.subject
-  schedule = source else return is_report_on(report, assessed)
-  is_report_on(report, assessed) and any lines: Text {
-    are_details(lines, schedule, subject.team(), subject.feat) and report.contains(lines)
-  }
-}
-
-// The schedule is the one that the teams came from, or none if they were entered as letters.
-pub fn text(assessed: Assessment, source: Schedule?) -> Text {
-  proved require if source is some(schedule) { schedule.has_league(assessed.subject.teams) }
-  claim is_report_from(result, assessed, source)
-
-  subject = assessed.subject
-  team = subject.team()
-  thresholds = assessed.thresholds
-  venue = source?.venue
-  details = if source is some(schedule) { details_of(schedule, subject) } else { "" }
-
-  """
-    Claim: {claim_in_words(subject.feat, venue)} for {team.name.spelling}
-    Supported: their best is {best_of(team, subject.feat)}{at_venue(venue)}
-    {details}
-    {team_table(assessed)}
-    {team.name.spelling} alone: {odds(assessed.own_chance())}
-    League-wide, assuming that teams are independent: {odds(assessed.league_chance)}
-    Thresholds for the league-wide chance: remarkable below {thresholds.remarkable}, unusual below {thresholds.unusual}
-    {cautions.text(assessed, source)}
-    For air: {sentence_for_air(assessed, venue)}
-
-    """
-}
-
 fn best_of(team: Team, feat: Feat) -> Text {
   claim any best: Size {
     is_best(feat, team.results, best) and result.starts_with(decimal_with_commas(best) + " ".bytes)
@@ -173,59 +83,10 @@ fn best_of(team: Team, feat: Feat) -> Text {
   feat.description_with(feat.best_in(team.results))
 }
 
-fn details_of(schedule: Schedule, subject: Supported) -> Text {
-  proved require schedule.has_league(subject.teams)
-  claim are_details(result, schedule, subject.team(), subject.feat)
-
-  team = subject.team()
-  key = team.name.key
-  games = schedule.games_of(key)
-  prove every others: List<Game> {
-    if schedule.is_season_of(others, key) { games == others }
-  } by {
-    seasons_agree(schedule, key, games, others)
-  }
-
-  when_line(games, subject.feat) + matches_line(schedule)
-}
-
-fn when_line(games: [Game], feat: Feat) -> Text {
-  proved require games.size >= feat.window and has_feat(feat, games.map(game => game.outcome))
-  claim is_when_line(result, games, feat)
-
-  stretch = feat.latest_in(games.map(game => game.outcome))
-  since = if stretch.end == games.size { "still going" } else { ended(games.size - stretch.end) }
-  "When: {games[stretch.start].date} to {games[stretch.end - 1].date}, {since}\n"
-}
-
-fn matches_line(schedule: Schedule) -> Text {
-  claim result == matches_in_words(schedule)
-
-  "Matches: {schedule.count(:counted).with_commas()} counted, "
-    + "{schedule.count(:unplayed).with_commas()} unplayed, "
-    + "{schedule.count(:later).with_commas()} later\n"
-}
-
 fn team_table(assessed: Assessment) -> Text {
   heading: List<Text> = ["Team", "W", "D", "L", "Best", "Chance", "Qualifying", "Rearrangements"]
   rows = [heading] + team_rows(assessed)
   unicode.format_table(rows, [:left, :right, :right, :right, :right, :left, :right, :right])
-}
-
-// Whether these are a team's name, its totals, its best, a true figure for its chance, and its
-// counts.
-spec fn is_row_of(row: [Text], team: Team, feat: Feat, counted: Chance) -> Bool {
-  row.size == 8
-    and row[0] == team.name.spelling
-    and row[1] == signed_decimal(team.results.count(outcome => outcome == :win))
-    and row[2] == signed_decimal(team.results.count(outcome => outcome == :draw))
-    and row[3] == signed_decimal(team.results.count(outcome => outcome == :loss))
-    and (any best: Size {
-      is_best(feat, team.results, best) and row[4] == signed_decimal(best)
-    })
-    and (any figure: Rounded { figure.is_fair_to(counted) and row[5] == figure.in_words() })
-    and row[6] == decimal_with_commas(counted.favorable.value())
-    and row[7] == decimal_with_commas(counted.possible.value())
 }
 
 fn team_rows(assessed: Assessment) -> List<List<Text>> {
@@ -257,10 +118,38 @@ fn team_row(team: Team, feat: Feat, counted: Chance) -> List<Text> {
   ]
 }
 
+// Whether these are a team's name, its totals, its best, a true figure for its chance, and its
+// counts.
+spec fn is_row_of(row: [Text], team: Team, feat: Feat, counted: Chance) -> Bool {
+  row.size == 8
+    and row[0] == team.name.spelling
+    and row[1] == signed_decimal(team.results.count(outcome => outcome == :win))
+    and row[2] == signed_decimal(team.results.count(outcome => outcome == :draw))
+    and row[3] == signed_decimal(team.results.count(outcome => outcome == :loss))
+    and (any best: Size {
+      is_best(feat, team.results, best) and row[4] == signed_decimal(best)
+    })
+    and (any figure: Rounded { figure.is_fair_to(counted) and row[5] == figure.in_words() })
+    and row[6] == decimal_with_commas(counted.favorable.value())
+    and row[7] == decimal_with_commas(counted.possible.value())
+}
+
 fn odds(exact: Chance) -> Text {
   claim are_odds_of(result, exact)
 
   "{rounding.round(exact).text()}\n  exactly {exact.in_lowest_terms().fraction()}"
+}
+
+// Whether these words give a figure that's true to the chance, and then a fraction that equals it.
+spec fn are_odds_of(words: [u8], chance: Chance) -> Bool {
+  any figure: Rounded {
+    any exact: Chance {
+      figure.is_fair_to(chance)
+        and exact.is_at_most(chance)
+        and chance.is_at_most(exact)
+        and words == figure.in_words() + "\n  exactly ".bytes + exact.in_figures()
+    }
+  }
 }
 
 // It says what the chance rests on, since the viewers hear nothing else of the report.
@@ -280,4 +169,29 @@ fn sentence_for_air(assessed: Assessment, venue: Venue?) -> Text {
     claimed.size,
   )
   sentence
+}
+
+// Whether a sentence may go on air. It opens with the number that was claimed, has the wording that
+// the thresholds call for, names the assumption, and ends with a figure that's true to the
+// league-wide chance.
+spec fn is_fit_for_air(sentence: [u8], assessed: Assessment) -> Bool {
+  name = assessed.subject.team().name.spelling
+  sentence.starts_with(decimal_with_commas(assessed.subject.feat.needed) + " ".bytes)
+    and sentence.contains(" for ".bytes + name.bytes + wording_on_air(assessed.wording))
+    and sentence.contains("assuming that teams are independent")
+    and any figure: Rounded {
+      figure == rounding.round(assessed.league_chance)
+        and figure.is_fair_to(assessed.league_chance)
+        and sentence.ends_with(
+          "league would do at least as well is ".bytes + figure.in_words() + ".".bytes
+        )
+    }
+}
+
+spec fn wording_on_air(wording: Wording) -> [u8] {
+  match wording {
+    :remarkable => " looks remarkable: ".bytes
+    :unusual => " looks unusual: ".bytes
+    :ordinary => " could well be chance: ".bytes
+  }
 }
