@@ -116,6 +116,11 @@ fn Options.thresholds(self) -> Thresholds {
 // A league's teams, and the matches that they came from unless they were entered as letters.
 data Results { teams: List<Team>, schedule: Schedule? }
 
+// Matches still name their teams if none is counted, though the league is then empty.
+fn Results.name_no_team(self) -> Bool {
+  if @schedule is some(schedule) { schedule.matches.is_empty() } else { @teams.is_empty() }
+}
+
 // Whether this is the league that the file holds, when it's read and counted as the options say.
 spec fn are_results_in_file(results: Results, options: Options, contents: [u8]) -> Bool {
   opaque
@@ -159,17 +164,20 @@ fn read_league(options: Options) -> Results {
 
   bytes = io.reader_or_stdin(options.file.path()).read_all() catch e { fail bad_input("{e}") }
   text = bytes.utf8() else fail bad_input("the results aren't UTF-8 text")
-  if options.matches {
-    listed = matches.parse(text) catch e { fail bad_input(e.message()) }
-    if listed.is_empty() { fail bad_input("the results have no teams") }
+  results = if options.matches { from_matches(text, options) } else { from_letters(text) }
+  if results.name_no_team() { fail bad_input("the results have no teams") }
+  results
+}
 
-    schedule = Schedule { matches: listed, until: options.until, venue: options.venue }
-    return Results { teams: schedule.teams(), schedule }
-  }
-
+fn from_letters(text: Str) -> Results {
   teams = league.parse(text) catch e { fail bad_input(e.message()) }
-  if teams.is_empty() { fail bad_input("the results have no teams") }
   Results { teams, schedule: none }
+}
+
+fn from_matches(text: Str, options: Options) -> Results {
+  listed = matches.parse(text) catch e { fail bad_input(e.message()) }
+  schedule = Schedule { matches: listed, until: options.until, venue: options.venue }
+  Results { teams: schedule.teams(), schedule }
 }
 
 // Says why a team isn't in the league: the file doesn't name it, or none of its games is counted.
