@@ -23,12 +23,7 @@ pub fn Supported.team(self) -> read Team {
 
 pub type Refusal = too_few_games(played: Size) | falls_short(best: Size) | ended(games_ago: Size)
 
-pub fn check(
-  teams: [Team],
-  claimant: Size,
-  feat: Feat,
-  must_be_current: Bool = false,
-) -> Supported {
+pub fn check(teams: [Team], claimant: Size, feat: Feat, must_be_current: Bool) -> Supported {
   require claimant < teams.size
   claim succeeds
     == (teams[claimant].results.size >= feat.window

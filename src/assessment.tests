@@ -1,18 +1,23 @@
 import ./helpers { default_thresholds, out_of, spell }
 
 fn assess_first_team(results: Str, feat: Feat) -> Assessment {
-  assess(check(league.parse(results), 0, feat), default_thresholds())
+  assess(check(league.parse(results), 0, feat, must_be_current: false), default_thresholds())
 }
 
 test "a claim is refused if the team fell short, even if another team did it" {
   teams = league.parse("Rovers: WWDWL\nCity: WWWWW")
-  expect check(teams, 0, Feat.run(:winning, 3)) fails :falls_short(2)
-  expect check(teams, 0, Feat.run(:unbeaten, 5)) fails :falls_short(4)
-  expect check(teams, 0, spell(4, 5)) fails :falls_short(3)
+  expect check(teams, 0, Feat.run(:winning, 3), must_be_current: false) fails :falls_short(2)
+  expect check(teams, 0, Feat.run(:unbeaten, 5), must_be_current: false) fails :falls_short(4)
+  expect check(teams, 0, spell(4, 5), must_be_current: false) fails :falls_short(3)
 }
 
 test "a claim about more games than were played is refused" {
-  expect check(league.parse("Rovers: WWW"), 0, spell(3, 4)) fails :too_few_games(3)
+  expect check(
+    league.parse("Rovers: WWW"),
+    0,
+    spell(3, 4),
+    must_be_current: false,
+  ) fails :too_few_games(3)
 }
 
 test "a claim that understates the run is counted as it was made" {

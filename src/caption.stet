@@ -3,19 +3,26 @@ import ./assessment { Assessment }
 import ./characters { has_no_controls }
 import ./phrases { claim_in_words }
 import ./rounding
-import ./schedule { Venue }
+import ./schedule { Schedule }
 
 pub type Width = Int where 40 <= it, "has to be 40 or more"
 
 // Whether this is the caption on the assessment, with the wording and figure of its sentence for
 // air.
-pub spec fn is_caption_on(line: [u8], assessed: Assessment, venue: Venue?, width: Width) -> Bool {
+pub spec fn is_caption_on(
+  line: [u8],
+  assessed: Assessment,
+  source: Schedule?,
+  width: Width,
+) -> Bool {
   opaque
 
   subject = assessed.subject
   is_fitted(
     line,
-    claim_in_words(subject.feat, venue).bytes + " for ".bytes + subject.team().name.spelling.bytes,
+    claim_in_words(subject.feat, source?.venue).bytes
+      + " for ".bytes
+      + subject.team().name.spelling.bytes,
     assessed.wording.phrase,
     rounding.round(assessed.league_chance).in_words(),
     width,
@@ -57,14 +64,15 @@ spec fn with_dots(kept: [u8]) -> [u8] {
   (if kept.last() is some(':' | ',') { kept[..kept.size - 1] } else { kept }) + "...".bytes
 }
 
-// The caption, without its line's end.
-pub fn text(assessed: Assessment, venue: Venue?, width: Width) -> Text {
-  claim is_caption_on(result, assessed, venue, width)
+// The caption, without its line's end. The schedule is the one that the teams came from, or none if
+// they were entered as letters.
+pub fn text(assessed: Assessment, source: Schedule?, width: Width) -> Text {
+  claim is_caption_on(result, assessed, source, width)
   claim result.char_count() <= width and has_no_controls(result)
 
   subject = assessed.subject
   fit(
-    "{claim_in_words(subject.feat, venue)} for {subject.team().name.spelling}",
+    "{claim_in_words(subject.feat, source?.venue)} for {subject.team().name.spelling}",
     assessed.wording.phrase,
     rounding.round(assessed.league_chance).text(),
     width,

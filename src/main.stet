@@ -116,6 +116,8 @@ fn Options.thresholds(self) -> Thresholds {
 // A league's teams, and the matches that they came from unless they were entered as letters.
 data Results { teams: List<Team>, schedule: Schedule? }
 
+fn Results.venue(self) -> Venue? { @schedule?.venue }
+
 // Matches still name their teams if none is counted, though the league is then empty.
 fn Results.name_no_team(self) -> Bool {
   if @schedule is some(schedule) { schedule.matches.is_empty() } else { @teams.is_empty() }
@@ -188,7 +190,7 @@ fn missing_team(results: Results, asked: Name, claimed: Feat) -> Stop {
   schedule = results.schedule else return unknown_team(asked, results.teams.map(team => team.name))
   names = schedule.names()
   name = names.first_where(each => each.key == asked.key) else return unknown_team(asked, names)
-  Stop { trouble: :refused, message: refusals.without_games(name, claimed, schedule.venue) }
+  Stop { trouble: :refused, message: refusals.without_games(name, claimed, results.venue()) }
 }
 
 fn unknown_team(asked: Name, names: [Name]) -> Stop {
@@ -198,7 +200,7 @@ fn unknown_team(asked: Name, names: [Name]) -> Stop {
 
 // A long window can need more memory than any machine has. With a minute to check, the desk is
 // better off hearing that now than watching the machine grind to a halt.
-fn check_memory(claimed: Feat, teams: [Team], allowed: Gigabytes, venue: Venue? = none) {
+fn check_memory(claimed: Feat, teams: [Team], allowed: Gigabytes, venue: Venue?) {
   bytes = rearrangements.bytes_needed(claimed, teams.map(team => team.totals()))
   needed = bytes.add(Nat.from_u64((1 << 30) - 1)).shr(30)
   if needed.compare(Nat.from_u64(u64(allowed))) <= 0 { return }
@@ -234,22 +236,31 @@ spec fn is_output(
   width = options.caption else return report.is_report_from(printed, assessed, source)
   any line: Text {
     printed == line.bytes + "\n".bytes
-      and caption.is_caption_on(line, assessed, options.venue, width)
+      and caption.is_caption_on(line, assessed, source, width)
       and line.char_count() <= width
       and has_no_controls(line)
   }
 }
 
-// Returns what goes to standard output. A caption has no room for a caution, so that's printed
-// here.
-fn present(assessed: Assessment, options: Options, source: Schedule?) -> Text {
-  proved require if source is some(schedule) { schedule.has_league(assessed.subject.teams) }
-  claim is_output(result, assessed, options, source)
+data Output { stdout: Text, stderr: Text }
 
-  width = options.caption else return report.text(assessed, source)
-  lines = cautions.text(assessed, source)
-  if not lines.is_empty() { io.print_error(lines.trim_suffix("\n")) }
-  "{caption.text(assessed, options.venue, width)}\n"
+// A report has its cautions in it. A caption has no room for them, so they go to standard error.
+fn present(assessed: Assessment, options: Options, source: Schedule?) -> Output {
+  proved require if source is some(schedule) { schedule.has_league(assessed.subject.teams) }
+  claim is_output(result.stdout, assessed, options, source)
+
+  width = options.caption else return Output { stdout: report.text(assessed, source), stderr: "" }
+  Output {
+    stdout: "{caption.text(assessed, source, width)}\n",
+    stderr: cautions.text(assessed, source),
+  }
+}
+
+fn print(output: Output) {
+  if not output.stderr.is_empty() { io.print_error(output.stderr.trim_suffix("\n")) }
+  io.write_stdout(output.stdout) catch e {
+    fail Stop { trouble: :output_lost, message: "the report is incomplete: {e}" }
+  }
 }
 
 fn run(options: Options) {
@@ -319,23 +330,21 @@ fn run(options: Options) {
   supported = assessment.check(teams, claimant, claimed, options.current) catch reason {
     fail Stop {
       trouble: :refused,
-      message: refusals.text(reason, teams[claimant].name, claimed, options.venue),
+      message: refusals.text(reason, teams[claimant].name, claimed, results.venue()),
     }
   }
 
-  check_memory(claimed, teams, options.memory, options.venue)
+  check_memory(claimed, teams, options.memory, results.venue())
   assessed = assessment.assess(supported, thresholds)
   prove assessed.subject.teams == teams
   prove assessed.subject.team().name.key == Name(options.team).key
   prove options.make_claim(assessed.subject.feat)
   prove assessed.thresholds.remarkable == options.remarkable
   prove assessed.thresholds.unusual == options.unusual
-  text = present(assessed, options, results.schedule)
-  prove is_output(text, assessed, options, results.schedule)
+  output = present(assessed, options, results.schedule)
+  prove is_output(output.stdout, assessed, options, results.schedule)
   prove answers(assessed, options, results)
-  io.write_stdout(text) catch e {
-    fail Stop { trouble: :output_lost, message: "the report is incomplete: {e}" }
-  }
+  print(output)
 }
 
 fn main() -> u8 {

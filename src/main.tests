@@ -241,8 +241,11 @@ test "a window that needs more memory than is allowed stops before the counting"
 
 test "--memory allows as much as it says, and 4 GB by default" with scenarios {
   teams = league.parse(sox_season)
-  expect check_memory(spell(30, 40), teams, 2493) succeeds
-  expect check_memory(spell(30, 40), teams, 2492) fails Stop { trouble: :needs_memory, .. }
+  expect check_memory(spell(30, 40), teams, 2493, venue: none) succeeds
+  expect check_memory(spell(30, 40), teams, 2492, venue: none) fails Stop {
+    trouble: :needs_memory,
+    ..,
+  }
 
   with_tool(() => {
     expect run_command("--help").stdout.contains("more memory than this (4 by default)")
@@ -255,5 +258,8 @@ test "--memory allows as much as it says, and 4 GB by default" with scenarios {
 
 test "a window that was measured at 4.7 GB is stopped when 4 are allowed" {
   teams = league.parse(sox_season)
-  expect check_memory(spell(73, 77), teams, 4) fails Stop { trouble: :needs_memory, .. }
+  expect check_memory(spell(73, 77), teams, 4, venue: none) fails Stop {
+    trouble: :needs_memory,
+    ..,
+  }
 }
