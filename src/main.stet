@@ -5,7 +5,7 @@ import cli
 import io
 import system
 import time { Date }
-import ./assessment { Assessment }
+import ./assessment { Assessment, Supported }
 import ./caption { Width }
 import ./cautions
 import ./characters { has_no_controls }
@@ -182,6 +182,30 @@ fn from_matches(text: Str, options: Options) -> Results {
   Results { teams: schedule.teams(), schedule }
 }
 
+// Finds the team that was asked about, and refuses the claim unless its results support it.
+fn check_claim(claimed: Feat, options: Options, results: Results) -> Supported {
+  claim if succeeds {
+    result.feat == claimed and is_as_asked(result, options, results)
+  }
+
+  asked = Name(options.team)
+  claimant = league.find(results.teams, asked) else fail missing_team(results, asked, claimed)
+  assessment.check(results.teams, claimant, claimed, options.current) catch reason {
+    name = results.teams[claimant].name
+    fail Stop { trouble: :refused, message: refusals.text(reason, name, claimed, results.venue()) }
+  }
+}
+
+// Whether this is about the desk's team, among all the teams in the file, and is current if it has
+// to be.
+spec fn is_as_asked(subject: Supported, options: Options, results: Results) -> Bool {
+  opaque
+
+  subject.teams == results.teams
+    and subject.team().name.key == Name(options.team).key
+    and (not options.current or is_current(subject.feat, subject.team().results))
+}
+
 // Says why a team isn't in the league: the file doesn't name it, or none of its games is counted.
 fn missing_team(results: Results, asked: Name, claimed: Feat) -> Stop {
   claim (result.trouble == :refused)
@@ -215,11 +239,8 @@ fn check_memory(claimed: Feat, teams: [Team], allowed: Gigabytes, venue: Venue?)
 // Whether this assesses what the desk asked about: its claim, for its team, among all the teams in
 // the file, by its thresholds. An Assessment's own claims say that it's supported and exact.
 spec fn answers(assessed: Assessment, options: Options, results: Results) -> Bool {
-  subject = assessed.subject
-  subject.teams == results.teams
-    and subject.team().name.key == Name(options.team).key
-    and options.make_claim(subject.feat)
-    and (not options.current or is_current(subject.feat, subject.team().results))
+  is_as_asked(assessed.subject, options, results)
+    and options.make_claim(assessed.subject.feat)
     and assessed.thresholds.remarkable == options.remarkable
     and assessed.thresholds.unusual == options.unusual
 }
@@ -323,28 +344,10 @@ fn run(options: Options) {
   claimed = options.claimed_feat()
   thresholds = options.thresholds()
   results = read_league(options)
-  teams = results.teams
-  asked = Name(options.team)
-  claimant = league.find(teams, asked) else fail missing_team(results, asked, claimed)
-
-  supported = assessment.check(teams, claimant, claimed, options.current) catch reason {
-    fail Stop {
-      trouble: :refused,
-      message: refusals.text(reason, teams[claimant].name, claimed, results.venue()),
-    }
-  }
-
-  check_memory(claimed, teams, options.memory, results.venue())
+  supported = check_claim(claimed, options, results)
+  check_memory(claimed, results.teams, options.memory, results.venue())
   assessed = assessment.assess(supported, thresholds)
-  prove assessed.subject.teams == teams
-  prove assessed.subject.team().name.key == Name(options.team).key
-  prove options.make_claim(assessed.subject.feat)
-  prove assessed.thresholds.remarkable == options.remarkable
-  prove assessed.thresholds.unusual == options.unusual
-  output = present(assessed, options, results.schedule)
-  prove is_output(output.stdout, assessed, options, results.schedule)
-  prove answers(assessed, options, results)
-  print(output)
+  print(present(assessed, options, results.schedule))
 }
 
 fn main() -> u8 {
