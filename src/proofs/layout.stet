@@ -129,23 +129,9 @@ proof fn fillings_differ(spell: Feat, count: Int) {
   }
 }
 
-// The gap that drops out can be worked out from the room that was left.
-proof fn source_tells_cell(spell: Feat, one: [Int], other: [Int]) {
-  require one.size == other.size, one.size > 0
-  claim if after_miss(one, room_in(spell, one)) == after_miss(other, room_in(spell, other)) {
-    one == other
-  }
-}
-
 proof fn sources_differ(spell: Feat, sources: [Int]) {
   require slack(spell) >= 1, are_sources(spell, cell_gaps(spell), sources)
   claim every at, source in sources { not sources[..at].has(source) }
 
-  cells = cell_gaps(spell)
   fillings_differ(spell, slack(spell))
-  prove every later in 0..sources.size {
-    every earlier in 0..later { sources[earlier] != sources[later] }
-  } by {
-    source_tells_cell(spell, cells[earlier], cells[later])
-  }
 }
