@@ -142,6 +142,8 @@ fn odds(exact: Chance) -> Text {
 
 // Whether these words give a figure that's true to the chance, and then a fraction that equals it.
 spec fn are_odds_of(words: [u8], chance: Chance) -> Bool {
+  opaque
+
   any figure: Rounded {
     any exact: Chance {
       figure.is_fair_to(chance)
@@ -175,6 +177,8 @@ fn sentence_for_air(assessed: Assessment, venue: Venue?) -> Text {
 // the thresholds call for, names the assumption, and ends with a figure that's true to the
 // league-wide chance.
 spec fn is_fit_for_air(sentence: [u8], assessed: Assessment) -> Bool {
+  opaque
+
   name = assessed.subject.team().name.spelling
   sentence.starts_with(decimal_with_commas(assessed.subject.feat.needed) + " ".bytes)
     and sentence.contains(" for ".bytes + name.bytes + wording_on_air(assessed.wording))
