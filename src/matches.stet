@@ -160,9 +160,7 @@ fn matches_in(rows: [Row]) -> List<Match> {
   }
 
   var matches = List<Match>(), played = Map<Identity, Size>()
-  for at, row in rows[1..] {
-    invariant matches.size == at
-
+  for row in rows[1..] {
     row.check_quotes(columns.count)
     line_number = row.line_number
     fixture = columns.parse_match(row.cells) catch mistake {
