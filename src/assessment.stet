@@ -14,7 +14,8 @@ pub type Supported {
   claim @claimant < @teams.size and has_feat(@feat, @teams[@claimant].results)
   claim @claimant < @teams.size and @teams[@claimant].results.size >= @feat.window
 
-// The team that the claim is made for.
+// The team that the claim is made for. Specs call this too, so its claim keeps a slip here from
+// changing them along with the code.
 pub fn Supported.team(self) -> read Team {
   claim result == @teams[@claimant]
 
@@ -82,7 +83,7 @@ pub type Assessment {
     == joint_cases(@team_chances) - joint_failures(@team_chances)
   claim @thresholds.call_for(@wording, @league_chance)
 
-// The chance for the team that the claim is made for.
+// The chance for the team that the claim is made for. Specs call this too.
 pub fn Assessment.own_chance(self) -> read Chance {
   claim result == @team_chances[@subject.claimant]
 

@@ -28,7 +28,7 @@ fn printable_name(typed: Str) -> Text {
   var name: Text = unicode.trim(typed)
 
   // Every character that printed_as changes is unsafe to print, so a name with none needn't be
-  // rebuilt. That saves time on a long list of matches, which has two names in each row.
+  // rebuilt. That saves time on a long list of matches, and it's how the claim above is proved.
   if name.chars.any(letter => letter.is_unsafe_to_print()) {
     letters = name.replace("\r\n", "\n").char_list().filter_map(letter => printed_as(letter))
     name = unicode.trim(Text.from_chars(letters))
