@@ -55,7 +55,7 @@ These are the ones that neither SPEC.md nor README.md gives.
 ### Letters
 - A line ends at LF or CR LF, and may start with a byte order mark, so that files can be joined.
 - A line that starts with `#` and has a colon is a comment only if a space, a tab or another `#` comes
-  next. So `# Rovers: WWL` leaves a team out of the league, and `#1 Duke: WWL` is a mistake.
+  next. So `#1 Duke: WWL` is a mistake.
 - After an unseen character, other than a byte order mark, `#` is part of a name and starts no comment.
 - A team that's listed twice, or with no results, is a mistake in the results.
 - If the league's wins don't equal its losses, or its draws don't pair up, the report cautions that
@@ -68,6 +68,8 @@ These are the ones that neither SPEC.md nor README.md gives.
   a byte order mark.
 - Spaces of any kind are ignored around a value, and plain ones and tabs outside its quotes too. A row
   whose values are all empty is a blank line, wherever it is and however many values it has.
+- The values that count as one for stray quotes start with a comma, CR or LF, and end with a comma or
+  LF, once plain spaces and tabs are set aside. Real notes of that shape can be refused too.
 - A score is plain digits, of any length. `07` is 7, and `+7` and `7.0` are mistakes.
 - A row repeats another if it has the same date, teams and scores, however they're written, and just
   the same text in each other column. Unplayed rows may repeat.

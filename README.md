@@ -1,21 +1,26 @@
 # Is That Streak Remarkable
 
-A command that tells a statistics desk the exact chance of a streak or a hot spell appearing
-anywhere in a team's season, or anywhere in its league.
+A commentator is about to call eight wins in a row astonishing, and the statistics desk has a minute to
+check. This command takes the league's results and the claim. It prints the exact chance that such a
+streak would appear anywhere in the team's season, or anywhere in its league, and a cautious sentence
+to say on air.
 
 For each team, it counts the rearrangements of that team's own wins, draws and losses that have the
 claimed feat or better. It then gives the chance that at least one team has it, assuming that teams
-are independent, and words a cautious sentence for air. Teams play each other, so that assumption
-isn't quite true, and the sentence always names it.
+are independent. Teams play each other, so that assumption isn't quite true, and the sentence always
+names it.
 
-## Running it
-Build it with `stet build -o tmp/streak`. Then give it the league's results, a team and one claim:
+The counts, the league-wide chance and the choice of wording are proved correct. Deciding which names
+are one team, catching mistakes in a list of matches, and the layout are only tested. [What's
+proved](#whats-proved) and [What's only tested](#whats-only-tested) give the details.
 
+## Checking a claim
+Build the command from this folder. Then give it a file of results, a team and one claim:
+
+    stet build -o tmp/streak
     tmp/streak examples/league.txt "Harbour Town" --wins 8
-    tmp/streak examples/league.txt "Harbour Town" --wins 10 --within 12
-    tmp/streak examples/league.txt Northgate --unbeaten 7 --remarkable 1/500 --unusual 5%
 
-The first of those prints:
+It prints this report:
 
     Claim: 8 wins in a row for Harbour Town
     Supported: their best is 8 wins in a row
@@ -36,28 +41,80 @@ The first of those prints:
 
     For air: 8 wins in a row for Harbour Town looks unusual: if each team's results came in a random order, and assuming that teams are independent, the chance that some team in this 6-team league would do at least as well is about 1 in 20.
 
-**The results** are a line for each team, such as `Rovers: WWDLW`, in the order they were played.
-Spaces, commas, small letters and blank lines are fine, and a line that starts with `#` and a
-space is a comment. Give `-` as the file to read standard input.
+In the table, "Rearrangements" is how many orders a team's results could have come in, and "Qualifying"
+is how many of those have the feat. If the results don't support the claim, the command refuses it and
+says why.
 
-**`--current`** refuses the claim unless the team's last N counted games support it, or its last
-GAMES with `--within`. It changes nothing in the report: the odds are still for anywhere in the season.
+**The results** have a line for each team, such as `Rovers: WWDLW`, with the games in the order they
+were played. Spaces, commas, small letters and blank lines are fine, and a line that starts with `#` and
+a space is a comment. Give `-` as the file to read standard input.
 
-**The wording** is "looks remarkable" if the league-wide chance is below `--remarkable` (1%), "looks
-unusual" if it's below `--unusual` (10%), and otherwise "could well be chance".
+**The claim** is a winning streak, a hot spell or an unbeaten run. These check 10 wins in 12 games, and
+7 games without a loss:
 
-**The odds judge the order of a team's results, and not how good its record is.** A team that has won all
-of its 20 games has 20 wins in a row in any order, so that "could well be chance". Whenever the claimed
-team's own chance is exactly 100%, the report has this line after the thresholds and any other caution:
+    tmp/streak examples/league.txt "Harbour Town" --wins 10 --within 12
+    tmp/streak examples/league.txt Northgate --unbeaten 7 --remarkable 1/500 --unusual 5%
 
-    Caution: Rovers would have done this in any order of their results, so these odds can't judge the claim.
+**The wording** is "looks remarkable" if the league-wide chance is below `--remarkable`, and "looks
+unusual" if it's below `--unusual`. Otherwise it's "could well be chance". Those thresholds are 1% and
+10% unless you give others.
 
-**The time** is under a second for a streak or an unbeaten run in a league of 30 teams and 162 games,
-from letters or from matches, and a second or two for a window of up to 20 games. Longer windows soon
-cost more, and the largest that are allowed take about a minute on four cores. If one could need more
-than 4 GB, as 23 wins in 30 games can, the command says so at once, and `--memory GB` allows more.
-That estimate errs on the high side.
+**Add `--current`** if the streak is said to be still going. The claim is then refused unless the team's
+last games support it, taking as many as the claim speaks of. The report doesn't change, since the odds
+are still for anywhere in the season.
 
+## Working from a list of matches
+With `--matches`, the file is CSV, quoted as spreadsheets write it:
+
+    tmp/streak examples/matches.csv Rovers --matches --wins 3 --venue home --current
+
+The report gains two lines, "When" and "Matches", so that one begins:
+
+    Claim: 3 wins in a row at home for Rovers
+    Supported: their best is 3 wins in a row at home
+    When: 2026-08-01 to 2026-08-29, still going
+    Matches: 10 counted, 2 unplayed, 0 later
+
+The file's first row names the columns `date`, `home_team`, `away_team`, `home_score` and `away_score`,
+in any order and capitals. Dates are YYYY-MM-DD, and scores are whole numbers from 0. A match with both
+scores empty is unplayed. Two options choose which matches count:
+
+- **`--until DATE`** counts only the matches on or before that day. Those played after it are "later".
+- **`--venue home`** or **`--venue away`** counts only those games, for every team. It doesn't change
+  the three numbers in the "Matches" line.
+
+## A caption for the screen
+`--caption WIDTH` prints one line in place of the report, from letters or from matches:
+
+    tmp/streak examples/league.txt "Harbour Town" --wins 8 --caption 120
+
+That prints:
+
+    8 wins in a row for Harbour Town looks unusual: about 1 in 20 league-wide, if teams are independent
+
+A caption that's too long loses words from its end. **A shortened caption never has the figure,** since
+that isn't given without the assumption that follows it. So at any width from 49 to 98, that one is:
+
+    8 wins in a row for Harbour Town looks unusual...
+
+Any cautions go to standard error, and the exit code is still 0.
+
+## Limits to know about
+- **The odds judge the order of a team's results, and not how good its record is.** A team that has won
+  all of its 20 games has 20 wins in a row in any order, so that "could well be chance". The report
+  then has a caution that the odds can't judge the claim.
+- A caption says nothing of unplayed matches, and it may be cut inside a name.
+- A refusal has no caution on spelling, even if a misspelled name is the cause.
+- A match that's entered again with a corrected score counts twice.
+- A future match that's listed as 0-0 counts as a draw, and TBD against TBD is a mistake.
+- A file that lists the newest match first reverses a doubleheader, since a day's games go by row.
+- "Still going" is as of the day given with `--until`, even if a later match ended the run.
+- `# 1 Duke: WWL` is a comment, so that team is left out of the league.
+- A window such as 20 wins in 30 games can need `--memory`, and many seasons in one file are slow.
+
+## The fine print
+
+### Exit codes
 | Exit code | Meaning |
 |-|-|
 | 0 | The report or the caption was printed. |
@@ -66,7 +123,19 @@ That estimate errs on the high side.
 | 3 | The report or the caption couldn't be written. |
 | 4 | The window needs more memory than is allowed. |
 
-## Which names are one team
+### Time and memory
+A streak or an unbeaten run takes under a second in a league of 30 teams and 162 games, from letters or
+from matches, and a window of up to 20 games takes a second or two. Longer windows soon cost more, and
+the largest that are allowed take about a minute on four cores. If one could need more than 4 GB, the
+command says so at once, and `--memory GB` allows more. That estimate errs on the high side.
+
+### A feat that every order has
+Whenever the claimed team's own chance is exactly 100%, the report has this line after the thresholds
+and any other caution:
+
+    Caution: Rovers would have done this in any order of their results, so these odds can't judge the claim.
+
+### Which names are one team
 In the results and on the command line, capitals, the kind and number of spaces between words, and
 unseen characters make no difference to a name. A tab or a line break inside one is a space, though in
 letters a line break inside a line is a mistake. Direction marks and all other control characters are
@@ -79,63 +148,39 @@ apostrophe or a Cyrillic `о` for an `o`, and split a team as a misspelling does
 A name is printed as the file first spells it, but without direction marks or control characters, with
 a plain space for each tab or line break, and with no space at either end.
 
-## Working from a list of matches
-With `--matches`, the file is CSV, quoted as spreadsheets write it:
+### How matches are counted
+Other columns, blank lines and spaces around a value are ignored, and there are no comments. A row whose
+values are all empty, such as `,,,,`, is a blank line.
 
-    tmp/streak examples/matches.csv Rovers --matches --wins 3 --venue home --current
+Each team's games go by date, and by row within a day. The league is the teams with a counted game,
+ordered and spelled as the file first names them. A claim for a team with none is refused.
 
-Its first row names the columns `date`, `home_team`, `away_team`, `home_score` and `away_score`, in any
-order and capitals. Other columns, blank lines and spaces around a value are ignored, and there are no
-comments. A row whose values are all empty, such as `,,,,`, is a blank line.
+"When" spans the whole of the team's latest run that's long enough, or its latest full window that has
+enough wins. That needn't be its best. If the team has counted games since, the line ends as in "ended 3
+games ago".
 
-Dates are YYYY-MM-DD, and scores are whole numbers from 0. A match with both scores empty is
-unplayed. Each team's games go by date, and by row within a day. The league is the teams with a counted
-game, ordered and spelled as the file first names them. A claim for a team with none is refused.
-
-- **`--until DATE`** counts only the matches on or before that day.
-- **`--venue home`** or **`--venue away`** counts only those games, for every team.
-
-The report gains two lines:
-
-    Claim: 3 wins in a row at home for Rovers
-    Supported: their best is 3 wins in a row at home
-    When: 2026-08-01 to 2026-08-29, still going
-    Matches: 10 counted, 2 unplayed, 0 later
-
-"When" spans the whole of the team's latest run that's long enough, or its latest GAMES games in a row
-with enough wins. That needn't be its best. If it has counted games since, the line ends as in "ended 3
-games ago". "Later" means played after `--until`, and `--venue` doesn't change the three numbers.
-
-**A mistake** is told with its line's number, even in a row that wouldn't be counted: a needed column
-that's missing or repeated, broken quoting, too few or too many values, a bad date, an empty name, a bad
-or lone score, or a team playing itself. So is a played row that repeats an earlier one in every column.
-To tell a doubleheader's games apart, add a column such as a game number.
+### Mistakes in a list of matches
+A mistake is told with its line's number, even in a row that wouldn't be counted. The mistakes are a
+needed column that's missing or repeated, broken quoting, too few or too many values, a bad date, an
+empty name, a bad or lone score, a team playing itself, and a played row that repeats an earlier one in
+every column. To tell a doubleheader's games apart, add a column such as a game number.
 
 **A stray quote,** such as `"` for ditto, would swallow the rows as far as the next one. So in any row, a
 quoted value is a mistake if it has a line break and at least as many commas as there are between the
 headings: five, for six columns. It's told by the row's first line. A long note that looks the same has
-to lose its line breaks or some commas. Ditto marks in several columns make values that start and end
-with a comma or a line break, so for this rule a row's values of that shape count as one.
+to lose its line breaks or some commas. Ditto marks in several columns are refused too. They make values
+that start and end with a comma or a line's end, so for this rule a row's values of that shape count as
+one.
 
 **A misspelled name** splits a team's season. So the report names any team that's in fewer than half as
 many rows as the most frequent one: "Caution: few matches for Rovres. Check the spelling." This can't
 catch every misspelling. It misses one that's used often, or that's another team's name, so look over
 the table too.
 
-## A caption for the screen
-**`--caption WIDTH`** prints one line in place of the report, from letters or from matches. WIDTH is a
-whole number from 40, and counts characters (Unicode code points) without the line's end.
-
-    tmp/streak examples/league.txt "Harbour Town" --wins 8 --caption 120
-    8 wins in a row for Harbour Town looks unusual: about 1 in 20 league-wide, if teams are independent
-
-A caption that's too long loses words from its end, and "..." follows the last one kept, in place of a
-colon or comma. The wording counts as one word. **A shortened caption never has the figure,** since that
-isn't given without the assumption that follows it. So at any width from 49 to 98, that one is:
-
-    8 wins in a row for Harbour Town looks unusual...
-
-Cautions go to standard error, and the exit code is still 0.
+### How a caption is shortened
+WIDTH is a whole number from 40, and counts characters (Unicode code points) without the line's end.
+Three dots follow the last word that's kept, in place of a colon or comma. The wording, such as "looks
+unusual", counts as one word.
 
 ## What's proved
 These hold for every answer that's given, at any size. They don't say how soon the command finishes,
@@ -221,22 +266,41 @@ That a reduced fraction equals the counted one is checked on every call.
 - They say what the report has in it, and not that it has nothing else.
 
 ## What's only tested
-- How the claim and its venue are put in words, in the report and in a caption.
-- The report's other words and its layout: the lines for the best and the thresholds, the number of
-  teams in the sentence for air, the table's headings, and the cautions on totals and spelling.
-- That a caption's cautions reach standard error, and that `--caption` changes no refusal's message.
-- For matches: that each mistake is refused, a repeated row included, and nothing else is; the line's
-  number; which rows are blank and which heading names a column; and the teams' order and spelling.
-- That fractions are in lowest terms, and that "1 in N" has two digits.
-- That names are the same just when they differ only in capitals, spacing, unseen characters or
-  the listed apostrophes and hyphens, and how a name is printed.
-- The names and defaults of the options, the messages for refusals and mistakes, and which exit code
-  each failure gets.
-- The estimate of memory, and how it's compared with the limit. It's tested against peaks that were
-  measured by hand, and nothing enforces it while the counting runs.
+Tests check the following on examples and generated inputs, but no proof covers them.
+- They check how the claim and its venue are put in words, in the report and in a caption.
+- They check the report's layout and its other words: the lines for the best and the thresholds, the
+  number of teams in the sentence for air, the table's headings, and the cautions on totals and spelling.
+- They check that a caption's cautions reach standard error, and that `--caption` changes no refusal's
+  message.
+- For matches, they check that each mistake is refused with its line's number, a repeated row included,
+  and that nothing else is. They also check which rows are blank, which heading names a column, and the
+  teams' order and spelling.
+- They check that fractions are in lowest terms, and that "1 in N" has two digits.
+- They check that names are the same just when they differ only in capitals, spacing, unseen characters
+  or the listed apostrophes and hyphens, and how a name is printed.
+- They check the names and defaults of the options, the messages for refusals and mistakes, and which
+  exit code each failure gets.
+- They check the estimate of memory against peaks that were measured by hand, and how it's compared
+  with the limit. Nothing enforces that estimate while the counting runs.
 
 The whole command is compared with a plain model on generated leagues. On generated lists of matches,
 its report is compared with the one for the same games typed as letters. In both, the caption is
 compared with the report, and its shortening with a model that drops a word at a time. The built
 program's counts for windows of 10 to 30 games, in seasons of 38 and 162, are compared with counts made
 by other methods.
+
+## Working on the code
+`stet test --fix` runs the tests, and `stet prove` proves the claims. A change has to pass
+`stet prove --thorough` and `stet test --thorough --scripts`. SPEC.md is the owner's brief, and NOTES.md
+has the rules that must always hold, and the small ones that this page leaves out.
+
+Start at `run` in src/main.stet, which takes these steps:
+1. It reads letters with `league`, or matches with `matches`, `stray_quotes` and `schedule`. Every name
+   follows the rules in `team_name`.
+2. It checks the claim with `assessment` and `feat`, and `refusals` says why one fails.
+3. It counts with `rearrangements`, which uses `runs` and `spells`. Then `chance` combines the teams'
+   chances, and `desk` picks the wording.
+4. It prints a `report` or a `caption`, and any `cautions`.
+
+Each module's tests are beside it. The tests of the whole command are in src/main.tests and
+src/end_to_end/, and test/run.sh runs the built program on large leagues.
