@@ -40,8 +40,8 @@ expect fit("8 wins in a row for {"A".repeat(99)}", "looks unusual", "about 1 in 
   == "8 wins in a row for..."
 
 // ## A model of the caption
-// It's written from the ticket, and drops a word at a time from the whole caption. It also drops a
-// figure that has lost its assumption, by rule 4 of NOTES.md.
+// It's written from "How a caption is shortened" in README.md, and drops a word at a time from the
+// whole caption. It also drops a figure that has lost its assumption, by rule 4 of NOTES.md.
 type Letter = Int where 0 <= it <= 7
 type Name = List<Letter> where it.size <= 40
 
